@@ -1,0 +1,27 @@
+# Notes
+
+## Open questions about the spec
+
+- **How is a number's rate center known?** The spec has the agent type rate centers, but also answers
+  from just the number, its destination and the date. So both work: a rate center may list its
+  prefixes (area code and exchange), and the agent is asked only for a number whose prefix isn't listed.
+- **Does the losing carrier affect the answer?** The rule doesn't mention it, so it's only shown.
+- **Can a rate center be absorbed twice?** It would have no single final center, so such a file is
+  refused, even if the two rows are the same.
+- **Can a rate center be absorbed into one that's already gone?** It's accepted. If A goes into B in
+  2022, and B went into C in 2020, then A resolves to itself until 2022, and to C from then on.
+
+## Rules that must always hold
+
+1. A move is allowed exactly when the number's rate center and the destination resolve to the same
+   rate center on the port date.
+2. A consolidation dated after the port date is never applied.
+3. Resolving a rate center always ends, at a center that hasn't been absorbed by the port date.
+4. A reference file with a cycle of consolidations is refused when it's loaded.
+5. The chain that I'm shown is the one that was followed, and each step of it is in the reference file.
+6. If what I type could mean more than one name, the desk asks me, and doesn't guess.
+
+## Other rules
+
+- A consolidation dated on the port date itself is applied.
+- A cycle is refused whatever its dates. A rate center absorbed into itself is a cycle.
