@@ -1,0 +1,51 @@
+import ./helpers { Drawn, date, has_cycle, row, rows_of }
+
+test "a chain is followed as far as the date allows" {
+  first = row("A", "B", "2020-06-01")
+  second = row("B", "C", "2022-06-01")
+  known = Consolidations.of([second, first])
+  expect known.resolve("A", date("2020-05-31")) == Chain { start: "A", steps: [], end: "A" }
+  expect known.resolve("A", date("2020-06-01")) == Chain { start: "A", steps: [first], end: "B" }
+  expect known.resolve("A", date("2022-05-31")).end == "B"
+  expect known.resolve("A", date("9999-12-31"))
+    == Chain { start: "A", steps: [first, second], end: "C" }
+  expect known.resolve("C", date("9999-12-31")).steps.is_empty()
+}
+
+test "a center can be absorbed into one that's already gone" {
+  known = Consolidations.of([row("A", "B", "2022-01-01"), row("B", "C", "2020-01-01")])
+  expect known.resolve("A", date("2021-01-01")).end == "A"
+  expect known.resolve("A", date("2022-01-01")).end == "C"
+}
+
+test "with no consolidations, a center resolves to itself" {
+  expect Consolidations.of([]).resolve("A", date("2020-01-01")).end == "A"
+}
+
+test "a cycle is refused whatever its dates, and is reported without what leads into it" {
+  expect Consolidations.of([row("A", "A")]) fails :cycle(_)
+  ring = [row("B", "C", "2001-01-01"), row("C", "B", "9999-01-01")]
+  _ = Consolidations.of([row("A", "B"), ring[0], ring[1]]) catch conflict {
+    expect conflict == :cycle(ring)
+    return
+  }
+
+  expect false
+}
+
+test "a center that's absorbed twice is refused" {
+  expect Consolidations.of([
+    row("A", "B"),
+    row("D", "B"),
+    row("A", "C", "2021-01-01"),
+  ]) fails :absorbed_twice(0, 2)
+}
+
+test "exactly the consolidations that have a cycle are refused" (drawn: List<Drawn>) {
+  rows = rows_of(drawn)
+  if has_cycle(rows) {
+    expect Consolidations.of(rows) fails :cycle(_)
+  } else {
+    _ = Consolidations.of(rows)
+  }
+}

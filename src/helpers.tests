@@ -1,0 +1,37 @@
+import time { Date }
+import ./consolidations { Consolidation }
+
+pub fn date(text: Str) -> Date { Date.read(text) else panic("a test's dates are valid") }
+
+pub fn row(absorbed: Str, into: Str, effective: Str = "2020-01-01") -> Consolidation {
+  Consolidation { absorbed, into, effective: date(effective) }
+}
+
+// Generated consolidations use few centers and days, so that chains, cycles and ties are common.
+pub type Center = a | b | c | d | e | f
+pub type Day = Int where 1 <= it <= 5
+pub data Drawn { absorbed: Center, into: Center, day: Day }
+
+pub fn january(day: Day) -> Date { date("2020-01-0{day}") }
+
+// Keeps the first consolidation that was drawn for each absorbed center.
+pub fn rows_of(drawn: [Drawn]) -> List<Consolidation> {
+  var rows = List<Consolidation>()
+  for each_drawn in drawn {
+    Drawn { absorbed, into, day } = each_drawn
+    if rows.any(earlier => earlier.absorbed == absorbed.name) { continue }
+    rows.push(Consolidation { absorbed: absorbed.name, into: into.name, effective: january(day) })
+  }
+
+  rows
+}
+
+// A slow model: there's a cycle if rows remain once those that lead nowhere are dropped repeatedly.
+pub fn has_cycle(rows: [Consolidation]) -> Bool {
+  var left = copy rows
+  for _ in rows {
+    left = left.filter(step => left.any(next => next.absorbed == step.into))
+  }
+
+  not left.is_empty()
+}
