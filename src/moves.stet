@@ -5,9 +5,51 @@ import ./consolidations { Chain, Consolidations }
 pub data Decision { is_allowed: Bool, port_date: Date, origin: Chain, destination: Chain }
 
 pub fn decide(known: Consolidations, origin: Str, destination: Str, port_date: Date) -> Decision {
+  claim result.is_allowed
+    == (known.final_center(origin, port_date) == known.final_center(destination, port_date))
+
+  // The reasons that go with the answer are the true ones.
+  claim result.port_date == port_date
+  claim known.is_chain_of(result.origin, origin, port_date)
+  claim known.is_chain_of(result.destination, destination, port_date)
+  claim result.is_allowed == (result.origin.end == result.destination.end)
+
   from = known.resolve(origin, port_date)
   to = known.resolve(destination, port_date)
   Decision { is_allowed: from.end == to.end, port_date, origin: from, destination: to }
+}
+
+// A customer who was told yes isn't turned away because the port was put off.
+pub proof fn delay_never_undoes_a_yes(
+  known: Consolidations,
+  origin: Str,
+  destination: Str,
+  planned: Date,
+  delayed: Date,
+) {
+  require planned <= delayed
+  claim if decide(known, origin, destination, planned).is_allowed {
+    decide(known, origin, destination, delayed).is_allowed
+  }
+
+  consolidations.resolves_onward(known, origin, planned, delayed)
+  consolidations.resolves_onward(known, destination, planned, delayed)
+}
+
+// Announcing, changing or canceling a consolidation can't change the answer for an earlier date.
+pub proof fn the_future_changes_no_answer(
+  a: Consolidations,
+  b: Consolidations,
+  origin: Str,
+  destination: Str,
+  port_date: Date,
+) {
+  require consolidations.agree_until(a, b, port_date)
+  claim decide(a, origin, destination, port_date).is_allowed
+    == decide(b, origin, destination, port_date).is_allowed
+
+  consolidations.later_steps_are_ignored(a, b, origin, port_date)
+  consolidations.later_steps_are_ignored(a, b, destination, port_date)
 }
 
 // The answer, and then the chain that was followed from each center.
