@@ -1,0 +1,22 @@
+test "a number is read however it's punctuated" {
+  typed = each("5035550142", "(503) 555-0142", "503.555.0142", "1-503-555-0142", "+1 503 555 0142")
+  expect Number.parse(typed) is some(number) and "{number}" == "503-555-0142"
+  expect Number.parse(typed)?.prefix == Prefix.parse("503-555")
+}
+
+test "a number of the wrong length or country is refused" {
+  expect Number.parse(
+    each("", "+", "555-0142", "503-555-01422", "1-503-555-014", "11 503 555 0142")
+  ) is none
+  expect Number.parse(each("+45 3555 0142", "503-555-0142 x", "503-555-O142", "５03-555-0142"))
+    is none
+}
+
+test "an area code or an exchange can't begin with 0 or 1" {
+  expect Prefix.parse(each("003-555", "103-555", "503-055", "503-155", "503-55", "503-5555"))
+    is none
+}
+
+test "whatever is read prints as something that reads the same" (typed: Text) {
+  if Number.parse(typed) is some(number) { expect Number.parse("{number}") == number }
+}
