@@ -17,6 +17,14 @@ test "an area code or an exchange can't begin with 0 or 1" {
     is none
 }
 
-test "whatever is read prints as something that reads the same" (typed: Text) {
-  if Number.parse(typed) is some(number) { expect Number.parse("{number}") == number }
+test "any text is read or refused, without a panic" (typed: Text) {
+  expect Number.parse(typed).map(number => "{number}".size) is none | some(12)
+}
+
+type Code = Int where 200 <= it <= 999
+type Line = Int where 0 <= it <= 9999
+
+test "every number keeps its digits" (area: Code, exchange: Code, line: Line) {
+  expect Number.parse("{each("", "1", "+1")}{area}{exchange}{line.zero_pad(4)}") is some(number)
+    and "{number}" == "{area}-{exchange}-{line.zero_pad(4)}"
 }
