@@ -1,0 +1,86 @@
+import ./helpers { date }
+
+const good_centers = "name,prefixes\n\"Ash, OR\",503-555 971555\nBirch,\nCedar,541-555\n"
+const good_carriers = "name\nAcme\n"
+const header = "absorbed,into,effective\n"
+
+fn refusal(
+  centers: Str = good_centers,
+  carriers: Str = good_carriers,
+  consolidations: Str = header,
+) -> Text? {
+  _ = Reference.parse(centers, carriers, consolidations) catch e {
+    return "{e.file.file_name}: {e.problem}"
+  }
+
+  none
+}
+
+fn number(text: Str) -> Number { Number.parse(text) else panic("a test's numbers are valid") }
+
+test "a number's rate center is the one that lists its prefix" {
+  reference = Reference.parse(good_centers, good_carriers, header)
+  expect reference.centers.all == ["Ash, OR", "Birch", "Cedar"]
+    and reference.carriers.all == ["Acme"]
+  expect reference.center_of(number(each("503-555-0100", "971-555-0199"))) == "Ash, OR"
+  expect reference.center_of(number("541-555-0100")) == "Cedar"
+  expect reference.center_of(number("503-556-0100")) is none
+}
+
+test "columns go by name, and case, padding, other columns and a spreadsheet's marks don't matter" {
+  text = "\u{feff}Effective, Into ,Order,Absorbed\r\n\r\n2020-01-01 , CEDAR,17,birch\r\n"
+  known = Reference.parse(good_centers, good_carriers, text).consolidations
+  expect known.resolve("Birch", date("2020-01-01")).end == "Cedar"
+}
+
+test "a cycle is refused, however its names are capitalized" {
+  expect refusal(consolidations: "{header}Birch,cedar,2020-01-01\nCEDAR,birch,2999-01-01\n")
+    == "consolidations.csv: there's a cycle: Birch -> Cedar -> Birch"
+  expect refusal(consolidations: "{header}Birch,Birch,2020-01-01\n")
+    == "consolidations.csv: there's a cycle: Birch -> Birch"
+}
+
+test "a bad consolidation is refused with its line" {
+  expect refusal(consolidations: "{header}Birch,Cedar,2020-01-01\n\nBirch,\"Ash, OR\",2021-01-01\n")
+    == `consolidations.csv: line 4: "Birch" is already absorbed on line 2`
+  expect refusal(consolidations: header + each("Birch,Ced,2020-01-01", "Ced,Birch,2020-01-01"))
+    == `consolidations.csv: line 2: "Ced" isn't in rate_centers.csv`
+  expect refusal(consolidations: "{header}Birch,Cedar,2021-02-29")
+    == `consolidations.csv: line 2: "2021-02-29" isn't a date such as 2027-01-31`
+  expect refusal(consolidations: "{header}Birch,Cedar")
+    == "consolidations.csv: a row has a different number of cells than the header, on line 2"
+}
+
+test "an empty file, or one with no header, isn't taken to list no consolidations" {
+  expect refusal(consolidations: each("", "Birch,Cedar,2020-01-01\n"))
+    == `consolidations.csv: the first line has no column called "absorbed"`
+}
+
+test "bad names are refused" {
+  expect refusal(carriers: "name\n") == "carriers.csv: it lists no names"
+  expect refusal(carriers: "name\nAcme\nACME\n") == `carriers.csv: line 3: "ACME" is listed twice`
+  expect refusal(carriers: "name\n\"A\nYES\"\n")
+    == "carriers.csv: line 2: the name has a control character"
+  expect refusal(centers: "name,prefixes\n ,503-555\n")
+    == "rate_centers.csv: line 2: the name is blank"
+}
+
+test "bad prefixes are refused" {
+  expect refusal(centers: "name,prefixes\nAsh,503 555\n")
+    == `rate_centers.csv: line 2: "503" isn't a prefix such as 503-555`
+  expect refusal(centers: "name,prefixes\nAsh,503-555\nBirch,503555\n")
+    == `rate_centers.csv: line 3: 503-555 is already listed for "Ash"`
+}
+
+test "a damaged file is read or refused, without a panic" (
+  file: File,
+  position: u16,
+  new_byte: u8?,
+) {
+  var texts: List<Text> = [good_centers, good_carriers, "{header}\"Ash, OR\",Birch,2020-01-01\n"]
+  var damaged = copy texts[Int(file)].bytes
+  at = Int(position) % damaged.size
+  if new_byte is some(byte) { damaged[at] = byte } else { damaged.truncate(at) }
+  texts[Int(file)] = damaged.utf8_lossy()
+  _ = refusal(texts[0], texts[1], texts[2])
+}
