@@ -1,0 +1,122 @@
+const centers = """
+  name,prefixes
+  Ash,503-555
+  Birch Falls,
+  Birch Hill,
+  Zone 7,
+  """
+
+fn new_desk(
+  rate_centers: Str = centers,
+  consolidations: Str = "Ash,Birch Hill,2024-07-15",
+) -> Desk {
+  Desk(
+    Reference.parse(
+      rate_centers,
+      "name\nAcme Wireless\nAcme Telephone\n",
+      "absorbed,into,effective\n{consolidations}",
+    )
+  )
+}
+
+// What the agent sees on typing these lines, up to the question that's left open.
+fn Desk.talk(edit self, lines: [Str]) -> Text {
+  var seen = ""
+  for line in lines {
+    seen.add("{@prompt()}{line}\n")
+    for reply in @hear(line) { seen.add("{reply}\n") }
+  }
+
+  seen + @prompt().trim()
+}
+
+test "a number with a listed prefix needs no rate center" {
+  var desk = new_desk()
+  expect desk.talk(["5035550142", "wire", "hill", "2024-07-15"]) == """
+    Number: 5035550142
+      503-555-0142 is in Ash
+    Losing carrier: wire
+      Acme Wireless
+    Destination: hill
+      Birch Hill
+    Port date: 2024-07-15
+    Move 503-555-0142 to Birch Hill, leaving Acme Wireless?
+    YES: on 2024-07-15 both are in Birch Hill.
+      Number's rate center: Ash
+        absorbed into Birch Hill on 2024-07-15
+      Destination: Birch Hill (no consolidation applies)
+
+    Number:
+    """
+}
+
+test "otherwise the agent names it, and chooses when there are several matches" {
+  var desk = new_desk()
+  expect desk.talk(["212-555-0100", "birch", "2", "acme", "tele", "ash", "2030-01-01"]) == """
+    Number: 212-555-0100
+      No rate center lists the prefix 212-555.
+    Number's rate center: birch
+      1. Birch Hill
+      2. Birch Falls
+    Number's rate center (a number from the list, or a name): 2
+      Birch Falls
+    Losing carrier: acme
+      1. Acme Wireless
+      2. Acme Telephone
+    Losing carrier (a number from the list, or a name): tele
+      Acme Telephone
+    Destination: ash
+      Ash
+    Port date: 2030-01-01
+    Move 212-555-0100 to Ash, leaving Acme Telephone?
+    NO: on 2030-01-01 the number is in Birch Falls, but the destination is in Birch Hill.
+      Number's rate center: Birch Falls (no consolidation applies)
+      Destination: Ash
+        absorbed into Birch Hill on 2024-07-15
+
+    Number:
+    """
+}
+
+test "a mistake or a blank line leaves the question open" {
+  var desk = new_desk()
+  expect desk.hear("555\u{1b}") == ["  \"555\u{fffd}\" isn't a number such as 503-555-0142."]
+  expect desk.hear(" ").is_empty() and desk.question() == :number
+  _ = desk.hear("503-555-0142")
+  expect desk.hear("birch") == [`  Nothing matches "birch".`] and desk.question() == :carrier
+  _ = desk.talk(["wire", "ash"])
+  expect desk.hear("2027-02-29") == [`  "2027-02-29" isn't a date such as 2027-01-31.`]
+  expect desk.question() == :port_date
+}
+
+test "a number that's not in the list chooses nothing, even if a name has it" {
+  var desk = new_desk()
+  _ = desk.talk(["503-555-0142", "wire", "birch"])
+  choice = each("0", "3", "7", "99999999999999999999")
+  expect desk.hear(choice) == ["  The list has no number {choice}."]
+  expect desk.hear("1") == ["  Birch Hill"]
+}
+
+test "a list is forgotten at the next search or question" {
+  var desk = new_desk()
+  _ = desk.talk(["503-555-0142", "acme", "1"])
+  expect desk.hear("1") == [`  Nothing matches "1".`]
+  _ = desk.talk(["birch", "oak"])
+  expect desk.hear("7") == ["  Zone 7"]
+}
+
+test "a long list is cut short, and says so" {
+  var many = "name,prefixes\n"
+  for n in 10..22 { many.add("Zone {n},\n") }
+  var desk = new_desk(many, "")
+  _ = desk.hear("503-555-0142")
+  expect desk.hear("zone")[8..]
+    == ["  9. Zone 18", "  And 3 more. Type more of the name to see them."]
+  expect desk.hear("10") == ["  The list has no number 10."]
+}
+
+test "whatever is typed at any question, the reply is safe to print" (typed: Text) {
+  var desk = new_desk()
+  _ = desk.talk(["212-555-0100", "ash", "wire", "birch", "1"][..each(0..=5)])
+  expect desk.hear(typed).all(line => printf.replace_control_chars(line) == line)
+}
