@@ -70,6 +70,20 @@ pub fn Desk.hear(edit self, line: Str) -> List<Text> {
   }
 }
 
+// The names that could answer the open question and match what's typed so far, best first.
+pub fn Desk.completions(self, typed: Str) -> List<Text> {
+  match @question() {
+    :origin | :carrier | :destination => @names().matches(typed)
+    :number | :port_date => []
+  }
+}
+
+// Drops the request that's under way.
+pub fn Desk.cancel(edit self) {
+  @stage = :number
+  @offered = []
+}
+
 fn Desk.hear_number(edit self, typed: Str) -> List<Text> {
   number =
     Number.parse(typed) else return ["  {quoted(typed)} isn't a number such as 503-555-0142."]

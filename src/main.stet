@@ -3,8 +3,12 @@
 // Loads the reference files in the folder, and then answers the agent's requests.
 import cli
 import io
+import screen_io
 import system
-import ./desk { Desk }
+import terminal
+import extra/prompt
+import extra/term_ui
+import ./desk { Desk, Question }
 import ./reference { BadFile, File, Reference }
 
 // Says whether a phone number may move to another rate center on a given date.
@@ -28,6 +32,31 @@ fn reply(edit desk: Desk, typed: Str) {
   for line in desk.hear(typed) { Console.print(line) }
 }
 
+// Asks each question in a line editor, until the agent presses Ctrl-D.
+fn serve_terminal(edit desk: Desk) {
+  // This is never saved, since it has customers' numbers in it.
+  var histories = Map<Question, List<Text>>()
+  loop {
+    edit history = histories.get_or_insert(desk.question(), [])
+    var editor = prompt.Input.new(desk.prompt(), history)
+    answer = terminal.prompt(screen => with screen_io.ScreenIo = screen {
+      editor.read(typed => term_ui.Completions { start: 0, candidates: desk.completions(typed) })
+    })
+
+    match answer {
+      :text(typed) => {
+        if not typed.is_blank() and history.last() != typed { history.push(typed) }
+        reply(edit desk, typed)
+      }
+      :interrupted => {
+        desk.cancel()
+        Console.print("  Starting again. Ctrl-D quits.")
+      }
+      :eof => return
+    }
+  }
+}
+
 // Prints each question as a line of its own, and reads its answer, until the input ends.
 fn serve_lines(edit desk: Desk) {
   var input = io.stdin()
@@ -36,6 +65,10 @@ fn serve_lines(edit desk: Desk) {
     typed = input.read_line() else return
     reply(edit desk, typed.utf8_lossy())
   }
+}
+
+fn serve(edit desk: Desk) {
+  serve_terminal(edit desk) catch terminal.NoTerminal(_) { serve_lines(edit desk) }
 }
 
 // Prints the message on standard error, with any control characters escaped, and returns the code.
@@ -52,7 +85,7 @@ fn main() -> u8 {
     }
   }
 
-  serve_lines(edit desk) catch e { return report_error(2, "{e}") }
+  serve(edit desk) catch e { return report_error(2, "{e}") }
   if desk.question() != :number {
     return report_error(1, "the input ended partway through a request")
   }

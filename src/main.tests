@@ -1,5 +1,8 @@
 // These tests run the real main on a simulated machine.
-import server/scenarios { CommandResult, becomes_true, run_command, start_command, write_file }
+import extra/tui
+import server/scenarios {
+  HostProcess, CommandResult, becomes_true, run_command, start_command, write_file,
+}
 
 fn with_desk(scene: fn()) {
   scenarios.run(
@@ -93,5 +96,54 @@ test "a reader that goes away ends the tool with 141" with scenarios {
     process.close_output()
     process.type_text("503-555-0142\n")
     expect process.wait_for_exit(1m) == 141
+  })
+}
+
+fn screen(process: HostProcess) -> Text {
+  var pane = tui.Pane.new(80, 24, 0)
+  _ = pane.push(process.terminal_output().bytes)
+  pane.frame(0).text()
+}
+
+// Types the keys, and waits for the screen to end with the text.
+fn press(process: HostProcess, keys: Str, expected: Str) {
+  process.type_text(keys)
+  expect becomes_true(1s, () => screen(process).trim_end().ends_with(expected))
+}
+
+fn start_at_terminal() -> HostProcess {
+  process = start_command("ref", has_terminal: true)
+  press(process, "", "Number:")
+  process
+}
+
+test "Tab completes carriers and rate centers" with scenarios {
+  with_desk(() => {
+    process = start_at_terminal()
+    press(process, "212-555-0100\r", "Number's rate center:")
+    press(process, "sh\t", "Number's rate center: Ash")
+    press(process, "\r", "Losing carrier:")
+    press(process, "WIRE\t", "Losing carrier: Acme Wireless")
+    press(process, "\r", "Destination:")
+    press(process, "hill\t", "Cedar Hill")
+    expect screen(process).contains("Birch Hill")
+    press(process, " b\t", "Destination: Birch Hill")
+    press(process, "\r", "Port date:")
+    press(process, "2024-07-14\r", "Number:")
+    expect screen(process).contains("NO: on 2024-07-14 the number is in Ash,")
+    process.type_text("\u{4}")
+    expect process.wait_for_exit(1s) == 0
+  })
+}
+
+test "Ctrl-C drops the request and its list, and each question has its own history" with scenarios {
+  with_desk(() => {
+    process = start_at_terminal()
+    press(process, "503-555-0142\r", "Losing carrier:")
+    press(process, "acme\r", "Losing carrier (a number from the list, or a name):")
+    press(process, "\u{3}", "Number:")
+    press(process, "\u{1b}[A", "Number: 503-555-0142")
+    press(process, "\r", "Losing carrier:")
+    press(process, "\u{1b}[A", "Losing carrier: acme")
   })
 }
