@@ -19,9 +19,23 @@
 3. Resolving a rate center always ends, at a center that hasn't been absorbed by the port date.
 4. A reference file with a cycle of consolidations is refused when it's loaded.
 5. The chain that I'm shown is the one that was followed, and each step of it is in the reference file.
-6. If what I type could mean more than one name, the desk asks me, and doesn't guess.
+6. If I type a partial name that matches several, the desk asks me which, and doesn't guess.
 
 ## Other rules
 
 - A consolidation dated on the port date itself is applied.
 - A cycle is refused whatever its dates. A rate center absorbed into itself is a cycle.
+- A name that's typed in full, in any case, is taken even if it's part of another name.
+- A lone match is taken only if it contains each typed word. A match of scattered letters is offered
+  as a list of one.
+- A list shows the nine best matches, and how many more there are. While it's showing, digits choose
+  from it, and anything else is a new search.
+- Numbers are North American: ten digits, perhaps after 1 or +1. Neither the area code nor the
+  exchange begins with 0 or 1.
+- The port date is typed as YYYY-MM-DD. It has no default, and may be in the past.
+- A blank line repeats the question.
+- The files are read once, at the start, and a link among them can't lead out of their folder.
+- A file is also refused for a missing column, a bad date or prefix, a prefix that's listed twice, a
+  blank or repeated name, a control character in a name, or a consolidation of an unlisted center.
+  There has to be at least one rate center and one carrier.
+- History lasts for one run, and nothing is written to disk.

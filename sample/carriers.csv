@@ -1,0 +1,5 @@
+name
+Cascade Telephone
+Cascade Wireless
+Harbor Fiber
+Northwind Mobile
