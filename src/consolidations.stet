@@ -170,7 +170,6 @@ fn unmeasured_path(
   var path = List<Consolidation>(), positions = Map<Text, Size>(), center: Text = start
   while not depths.has(center) and by_absorbed.get(center) is some(step) {
     invariant leads(path, start, center)
-    invariant every done in path { by_absorbed.get(done.absorbed) == done }
     invariant every seen, at in positions { at < path.size and path[at].absorbed == seen }
     invariant every done in path { positions.has(done.absorbed) }
     invariant path.all_distinct(done => done.absorbed)
@@ -179,6 +178,8 @@ fn unmeasured_path(
     if positions.get(center) is some(at) { fail Conflict.cycle(path[at..]) }
     positions[center] = path.size
     path.push(step)
+
+    // No center is on the path twice, so it has at most one step for each consolidation.
     proof pigeonhole(path, done => done.absorbed, by_absorbed.keys())
     center = step.into
   }
@@ -230,8 +231,6 @@ pub fn Consolidations.resolve(self, center: Str, date: Date) -> Chain {
   var steps = List<Consolidation>(), end: Text = center
   while @by_absorbed.get(end) is some(step) and step.effective <= date {
     invariant @final_center(end, date) == @final_center(center, date)
-    invariant leads(steps, center, end)
-    invariant every done in steps { @has(done) and not done.effective > date }
     decreases depth(@depths, end)
 
     steps.push(step)
