@@ -4,7 +4,11 @@ import unicode
 import extra/fuzzy
 
 // No two names differ only in case, so a name that's typed in full means just one of them.
-pub type Names { pub readonly all: List<Text> = [], positions: Map<Text, Size> = Map() }
+pub type Names {
+  pub readonly all: List<Text> = [],
+  folded: List<Text> = [],  // The same names, in lower case and without accents.
+  positions: Map<Text, Size> = Map(),
+}
 
 pub fn Names.new() -> Names { Names {} }
 
@@ -14,6 +18,7 @@ pub fn Names.add(edit self, name: Str) -> Bool {
   if @positions.has(key) { return false }
   @positions[key] = @all.size
   @all.push(name)
+  @folded.push(text_search.fold(name))
   true
 }
 
@@ -22,9 +27,10 @@ pub fn Names.find(self, name: Str) -> Str? { @all[try @positions.get(unicode.nam
 
 // The names that have the letters of each typed word in order, best first.
 pub fn Names.matches(self, typed: Str) -> List<Text> {
-  // Without folding, a capital letter would make the query case-sensitive.
+  // Without folding, a capital letter would make the query case-sensitive. The names have to be
+  // folded too, since folding turns œ into oe and ’ into ', and fuzzy by itself doesn't.
   query = fuzzy.query(text_search.fold(typed))
-  query.best_match_indexes(@all, @all.size).map(position => copy @all[position])
+  query.best_match_indexes(@folded, @all.size).map(position => copy @all[position])
 }
 
 pub type Meaning = certain(Text) | one_of(List<Text>) | unknown

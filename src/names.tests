@@ -1,12 +1,13 @@
-fn centers() -> Names {
+fn names_of(listed: [Str]) -> Names {
   var names = Names()
-  for name in [
-    "Sault Ste Marie", "Salem Heights", "Salem", "Portland, OR", "Portland, ME", "Cañon City",
-  ] {
-    expect names.add(name)
-  }
-
+  for name in listed { expect names.add(name) }
   names
+}
+
+fn centers() -> Names {
+  names_of([
+    "Sault Ste Marie", "Salem Heights", "Salem", "Portland, OR", "Portland, ME", "Cañon City",
+  ])
 }
 
 test "a name is listed once, whatever its case" {
@@ -37,6 +38,20 @@ test "a lone match of scattered letters is only offered" {
 test "a name that nothing matches is unknown" {
   expect centers().interpret("boston") == :unknown
   expect Names().interpret("a") == :unknown
+}
+
+test "a name with a ligature or a curly apostrophe isn't passed over for another" {
+  names = names_of(["O’Fallon, IL", "O'Fallon, MO", "Sacré-Cœur, QC", "Coeur d'Alene, ID"])
+  expect names.interpret(each("O’Fallon", "o'fallon")) == :one_of(["O’Fallon, IL", "O'Fallon, MO"])
+  expect names.interpret(each("Cœur", "coeur")) == :one_of(["Coeur d'Alene, ID", "Sacré-Cœur, QC"])
+}
+
+test "a part is found as the list spells it, whatever its characters" {
+  for code in 0x21..0x3000 {
+    character = Char.of(u32(code)) else panic("these are below the surrogates")
+    name = "Ka{character}u, HI"
+    expect names_of([name]).interpret("Ka{character}u") == :certain(name)
+  }
 }
 
 type Letter = a | b | c
