@@ -9,11 +9,21 @@ pub type Names {
   folded: List<Text> = [],  // The same names, in lower case and without accents.
   positions: Map<Text, Size> = Map(),
 }
+  claim @folded.size == @all.size
+  claim every at, name in @all { @folded[at] == text_search.fold(name) }
+  claim every at, name in @all { @positions.get(unicode.name_key(name)) == at }
+  claim every key, at in @positions { at < @all.size and unicode.name_key(@all[at]) == key }
+
+// The two differ at most in case, in the space around them and in how an accent is encoded.
+pub spec fn is_same_name(a: Str, b: Str) -> Bool { unicode.name_key(a) == unicode.name_key(b) }
 
 pub fn Names.new() -> Names { Names {} }
 
 // Returns false, and adds nothing, if the name is already there.
 pub fn Names.add(edit self, name: Str) -> Bool {
+  claim result == not any listed in old @all { is_same_name(listed, name) }
+  claim @all == if result { old @all + [name] } else { old @all }
+
   key = unicode.name_key(name)
   if @positions.has(key) { return false }
   @positions[key] = @all.size
@@ -23,10 +33,19 @@ pub fn Names.add(edit self, name: Str) -> Bool {
 }
 
 // Finds a whole name, in any case, and returns it as the list spells it.
-pub fn Names.find(self, name: Str) -> Str? { @all[try @positions.get(unicode.name_key(name))] }
+pub fn Names.find(self, name: Str) -> Str? {
+  claim if result is some(found) { @all.has(found) and is_same_name(found, name) }
+  claim every listed in @all {
+    if is_same_name(listed, name) { result == listed }
+  }
+
+  @all[try @positions.get(unicode.name_key(name))]
+}
 
 // The names that have the letters of each typed word in order, best first.
 pub fn Names.matches(self, typed: Str) -> List<Text> {
+  claim every name in result { @all.has(name) }
+
   // Without folding, a capital letter would make the query case-sensitive. The names have to be
   // folded too, since folding turns œ into oe and ’ into ', and fuzzy by itself doesn't.
   query = fuzzy.query(text_search.fold(typed))
@@ -36,6 +55,25 @@ pub fn Names.matches(self, typed: Str) -> List<Text> {
 pub type Meaning = certain(Text) | one_of(List<Text>) | unknown
 
 pub fn Names.interpret(self, typed: Str) -> Meaning {
+  // Only a listed name is ever taken or offered.
+  claim if result is :certain(name) { @all.has(name) }
+  claim if result is :one_of(offered) {
+    not offered.is_empty() and every name in offered { @all.has(name) }
+  }
+
+  // A whole name is always taken. A partial one is taken exactly when it has a lone match that
+  // contains each typed word, and otherwise the agent is offered all of its matches.
+  claim if @find(typed) is some(whole) {
+    result == :certain(whole)
+  } else {
+    match result {
+      :certain(name) => @matches(typed) == [name] and contains_words(name, typed)
+      :one_of(offered) =>
+        offered == @matches(typed) and not (offered.size == 1 and contains_words(offered[0], typed))
+      :unknown => @matches(typed).is_empty()
+    }
+  }
+
   if @find(typed) is some(name) { return :certain(name) }
   matches = @matches(typed)
   match matches {
@@ -45,9 +83,15 @@ pub fn Names.interpret(self, typed: Str) -> Meaning {
   }
 }
 
+pub spec fn contains_words(name: Str, typed: Str) -> Bool {
+  every word in text_search.fold(typed).word_list() { text_search.fold(name).contains(word) }
+}
+
 // A match of scattered letters may be chance, as when the name that was meant is mistyped or isn't
 // listed, so the agent has to confirm it even if it's the only one.
 fn has_every_word(name: Str, typed: Str) -> Bool {
+  claim result == contains_words(name, typed)
+
   folded = text_search.fold(name)
   text_search.fold(typed).words().all(word => folded.contains(word))
 }

@@ -35,6 +35,17 @@ test "a lone match of scattered letters is only offered" {
   expect centers().interpret("slmhts") == :one_of(["Salem Heights"])
 }
 
+test "several matches are offered, however many words are typed" {
+  names = names_of(["Sault Ste Marie, MI", "Sault Ste Marie, ON"])
+  expect names.interpret(each("sault", "sault ste", "sault ste marie", "sa ult ste ma rie"))
+    == :one_of(names.all)
+}
+
+test "a lone match is only offered if any one of the typed words is scattered in it" {
+  expect centers().interpret(each("salem hgts", "slm heights", "sal em hgts"))
+    == :one_of(["Salem Heights"])
+}
+
 test "a name that nothing matches is unknown" {
   expect centers().interpret("boston") == :unknown
   expect Names().interpret("a") == :unknown
@@ -67,4 +78,55 @@ test "a part that's in two names is never taken for one of them" (
   typed = "a{spell(part)}"
   expect names.add("X{spell(before)}{typed}") and names.add("{typed.upper_ascii()}{spell(after)}y")
   expect names.interpret(typed) is :one_of(offered) and offered.sorted() == names.all.sorted()
+}
+
+// Generated names are a few short words from three letters, so that they often share parts.
+type Word = List<Letter> where 1 <= it.size <= 3
+type Phrase = List<Word> where 1 <= it.size <= 5
+
+fn spell_phrase(phrase: Phrase) -> Text { phrase.map(word => spell(word)).join(" ") }
+
+fn has_letters_in_order(name: Str, word: Str) -> Bool {
+  var found = 0
+  for letter in name.bytes {
+    if word.get(found) == letter { found += 1 }
+  }
+
+  found == word.size
+}
+
+// A slow model of the rules in NOTES.md, for lower-case ASCII. It lists matches alphabetically.
+fn model_meaning(listed: [Text], typed: Str) -> Meaning {
+  if listed.any(name => name == typed) { return :certain(typed) }
+  words = typed.words().list()
+  matching = listed.filter(name => words.all(word => has_letters_in_order(name, word))).sorted()
+  if matching.is_empty() { return :unknown }
+  if matching.size == 1 and words.all(word => matching[0].contains(word)) {
+    return :certain(matching[0])
+  }
+
+  :one_of(matching)
+}
+
+fn expect_model_meaning(names: Names, typed: Str) {
+  var meaning = names.interpret(typed.upper_ascii())
+  if edit meaning is :one_of(matches) { matches.sort() }
+  expect meaning == model_meaning(names.all, typed)
+}
+
+test "what's typed means what a plain search says" (listed: List<Phrase>, typed: Phrase) {
+  var names = Names()
+  for phrase in listed { _ = names.add(spell_phrase(phrase)) }
+  expect_model_meaning(names, spell_phrase(typed))
+}
+
+// fuzzy searches a list of 256 names or more with other code than it does a short one.
+test "it does in a long list too" (typed: Phrase) {
+  var names = Names()
+  for n in 0..300 {
+    digits = n.to_radix(3, 6).replace("0", "a").replace("1", "b").replace("2", "c")
+    _ = names.add("{digits[..3]} {digits[3..]}")
+  }
+
+  expect_model_meaning(names, spell_phrase(typed))
 }
