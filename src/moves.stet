@@ -54,10 +54,39 @@ pub proof fn the_future_changes_no_answer(
 
 // The answer, and then the chain that was followed from each center.
 pub fn Decision.lines(self) -> List<Text> {
+  claim @is_shown_by(result)
+
   var lines: List<Text> = [@answer()]
   lines.append(chain_lines("Number's rate center", @origin))
   lines.append(chain_lines("Destination", @destination))
   lines
+}
+
+// The lines are the right answer and then both chains, whole and in order, and nothing else.
+pub spec fn Decision.is_shown_by(self, lines: [Text]) -> Bool {
+  second_chain = 2 + @origin.steps.size
+  lines.size == second_chain + 1 + @destination.steps.size
+    and @is_answered_by(lines[0])
+    and shows_chain(lines[1..second_chain], "Number's rate center", @origin)
+    and shows_chain(lines[second_chain..], "Destination", @destination)
+}
+
+spec fn Decision.is_answered_by(self, line: Str) -> Bool {
+  if @is_allowed {
+    line == "YES: on {@port_date} both are in {@origin.end}."
+  } else {
+    line
+      == "NO: on {@port_date} the number is in {@origin.end}, but the destination is in {@destination.end}."
+  }
+}
+
+spec fn shows_chain(lines: [Text], title: Str, chain: Chain) -> Bool {
+  remark = if chain.steps.is_empty() { " (no consolidation applies)" } else { "" }
+  lines.size == 1 + chain.steps.size
+    and lines[0] == "  {title}: {chain.start}{remark}"
+    and every at, step in chain.steps {
+      lines[1 + at] == "    absorbed into {step.into} on {step.effective}"
+    }
 }
 
 fn Decision.answer(self) -> Text {
@@ -69,6 +98,8 @@ fn Decision.answer(self) -> Text {
 }
 
 fn chain_lines(title: Str, chain: Chain) -> List<Text> {
+  claim shows_chain(result, title, chain)
+
   if chain.steps.is_empty() {
     return ["  {title}: {chain.start} (no consolidation applies)"]
   }

@@ -29,6 +29,16 @@ test "the day before, it's refused, and the later consolidation isn't shown" {
   ]
 }
 
+test "every step of the destination's chain is shown too" {
+  expect decide(valley(), "Elm", "Ash", date("2024-07-15")).lines() == [
+    "NO: on 2024-07-15 the number is in Elm, but the destination is in Cedar.",
+    "  Number's rate center: Elm (no consolidation applies)",
+    "  Destination: Ash",
+    "    absorbed into Birch on 2019-03-01",
+    "    absorbed into Cedar on 2024-07-15",
+  ]
+}
+
 test "a move within one center is always allowed" {
   port_date = date(each("1900-01-01", "2020-01-01", "9999-12-31"))
   expect decide(valley(), "Ash", "Ash", port_date).is_allowed
