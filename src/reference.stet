@@ -4,13 +4,13 @@ import printf
 import time { Date }
 import unicode
 import ./consolidations { Conflict, Consolidation, Consolidations }
-import ./names { Names }
+import ./names { Names, is_same_name }
 import ./phone { Number, Prefix }
 
-pub table File   | file_name: Str {
-  rate_centers   | "rate_centers.csv"
-  carriers       | "carriers.csv"
-  consolidations | "consolidations.csv"
+pub table File   | file_name: Str       | columns: [Str] {
+  rate_centers   | "rate_centers.csv"   | ["name", "prefixes"]
+  carriers       | "carriers.csv"       | ["name"]
+  consolidations | "consolidations.csv" | ["absorbed", "into", "effective"]
 }
 
 pub data BadFile { file: File, problem: Text }
@@ -21,21 +21,44 @@ pub type Reference {
   pub readonly consolidations: Consolidations,
   centers_by_prefix: Map<Prefix, Text>,
 }
+  // Centers are compared by their spelling, so each has to be spelled as it's listed.
+  claim every _, center in @centers_by_prefix { @centers.all.has(center) }
+  claim every step: Consolidation {
+    if @consolidations.has(step) {
+      @centers.all.has(step.absorbed) and @centers.all.has(step.into)
+    }
+  }
 
 // Each argument is the text of a CSV file.
 pub fn Reference.parse(rate_centers: Str, carriers: Str, consolidations: Str) -> Reference {
-  center_rows = read_rows(:rate_centers, rate_centers, ["name", "prefixes"])
+  // What's loaded is just what the rows of the files say.
+  claim if succeeds and read_rows(:rate_centers, rate_centers) returns rows {
+    are_names_of(result.centers, rows) and are_prefixes_of(result.centers_by_prefix, rows)
+  }
+
+  claim if succeeds and read_rows(:carriers, carriers) returns rows {
+    are_names_of(result.carriers, rows)
+  }
+
+  claim if succeeds and read_rows(:consolidations, consolidations) returns rows {
+    are_consolidations_of(result.consolidations, rows, result.centers)
+  }
+
+  center_rows = read_rows(:rate_centers, rate_centers)
   centers = read_names(:rate_centers, center_rows)
   Reference {
     centers_by_prefix: read_prefixes(center_rows),
-    carriers: read_names(:carriers, read_rows(:carriers, carriers, ["name"])),
-    consolidations: read_consolidations(consolidations, centers),
+    carriers: read_names(:carriers, read_rows(:carriers, carriers)),
+    consolidations: read_consolidations(read_rows(:consolidations, consolidations), centers),
     centers,
   }
 }
 
 // The rate center that lists the number's prefix, before any consolidation is applied.
 pub fn Reference.center_of(self, number: Number) -> Str? {
+  claim result == @centers_by_prefix.get(number.prefix)
+  claim if result is some(center) { @centers.all.has(center) }
+
   try @centers_by_prefix.get(number.prefix)
 }
 
@@ -45,13 +68,13 @@ fn Row.error(self, problem: Str) -> BadFile {
   BadFile { file: @file, problem: "line {@line}: {problem}" }
 }
 
-// Returns each row's cells in the given columns, trimmed. Any other columns are ignored.
-fn read_rows(file: File, text: Str, columns: [Str]) -> List<Row> {
+// Returns each row's cells in the file's columns, trimmed. Any other columns are ignored.
+fn read_rows(file: File, text: Str) -> List<Row> {
   var rows = List<Row>()
   {
     var reader = csv.named_reader(text, ',')
     reader.rename_columns(name => unicode.name_key(name))
-    positions = columns.map(
+    positions = file.columns.map(
       column => reader.names.find_where(name => name == column)
         else fail BadFile { file, problem: "the first line has no column called \"{column}\"" }
     )
@@ -66,11 +89,23 @@ fn read_rows(file: File, text: Str, columns: [Str]) -> List<Row> {
   rows
 }
 
+spec fn Row.cell(self, column: Int) -> Str {
+  if 0 <= column < @cells.size { @cells[column] } else { "" }
+}
+
 // The name is each row's first cell.
+spec fn are_names_of(names: Names, rows: [Row]) -> Bool {
+  names.all.size == rows.size and every at, row in rows { names.all[at] == row.cell(0) }
+}
+
 fn read_names(file: File, rows: [Row]) -> Names {
+  claim if succeeds { are_names_of(result, rows) }
+
   if rows.is_empty() { fail BadFile { file, problem: "it lists no names" } }
   var names = Names()
-  for row in rows {
+  for at, row in rows {
+    invariant are_names_of(names, rows[..at])
+
     name = row.cells[0]
     if name.is_empty() { fail row.error("the name is blank") }
 
@@ -85,30 +120,93 @@ fn read_names(file: File, rows: [Row]) -> Names {
   names
 }
 
-fn read_prefixes(center_rows: [Row]) -> Map<Prefix, Text> {
-  var centers = Map<Prefix, Text>()
-  for row in center_rows {
-    for word in row.cells[1].words() {
-      prefix = Prefix.parse(word) else fail row.error("\"{word}\" isn't a prefix such as 503-555")
-      if centers.get(prefix) is some(owner) {
-        fail row.error("{prefix} is already listed for \"{owner}\"")
-      }
+spec fn Row.lists(self, prefix: Prefix) -> Bool {
+  any word in @cell(1).word_list() { prefix.is_written_as(word) }
+}
 
-      centers[prefix] = row.cells[0]
-    }
+// Every prefix that a row lists leads to that row's center, and no other prefix leads anywhere.
+spec fn are_prefixes_of(centers: Map<Prefix, Text>, rows: [Row]) -> Bool {
+  every prefix: Prefix {
+    every row in rows {
+      if row.lists(prefix) { centers.get(prefix) == row.cell(0) }
+    } and (not centers.has(prefix) or any row in rows { row.lists(prefix) })
+  }
+}
+
+fn read_prefixes(center_rows: [Row]) -> Map<Prefix, Text> {
+  claim if succeeds { are_prefixes_of(result, center_rows) }
+
+  var centers = Map<Prefix, Text>()
+  for at, row in center_rows {
+    invariant are_prefixes_of(centers, center_rows[..at])
+
+    add_prefixes(edit centers, row)
   }
 
   centers
 }
 
-fn read_consolidations(text: Str, centers: Names) -> Consolidations {
-  rows = read_rows(:consolidations, text, ["absorbed", "into", "effective"])
+fn add_prefixes(edit centers: Map<Prefix, Text>, row: Row) {
+  claim if succeeds {
+    every prefix: Prefix {
+      if row.lists(prefix) {
+        not (old centers).has(prefix) and centers.get(prefix) == row.cell(0)
+      } else {
+        centers.get(prefix) == (old centers).get(prefix)
+      }
+    }
+  }
+
+  words = row.cells[1].words().list()
+  for at, word in words {
+    invariant every prefix: Prefix {
+      if any done in words[..at] { prefix.is_written_as(done) } {
+        not (old centers).has(prefix) and centers.get(prefix) == row.cell(0)
+      } else {
+        centers.get(prefix) == (old centers).get(prefix)
+      }
+    }
+
+    prefix = Prefix.parse(word) else fail row.error("\"{word}\" isn't a prefix such as 503-555")
+    if centers.get(prefix) is some(owner) {
+      fail row.error("{prefix} is already listed for \"{owner}\"")
+    }
+
+    centers[prefix] = row.cells[0]
+  }
+}
+
+spec fn Row.says(self, step: Consolidation, centers: Names) -> Bool {
+  centers.all.has(step.absorbed)
+    and is_same_name(step.absorbed, @cell(0))
+    and centers.all.has(step.into)
+    and is_same_name(step.into, @cell(1))
+    and Date.parse(@cell(2)) == step.effective
+}
+
+// There's a consolidation for every row, and a row for every consolidation.
+spec fn are_consolidations_of(known: Consolidations, rows: [Row], centers: Names) -> Bool {
+  every row in rows {
+    any step: Consolidation { known.has(step) and row.says(step, centers) }
+  }
+    and every step: Consolidation {
+      if known.has(step) {
+        any row in rows { row.says(step, centers) }
+      }
+    }
+}
+
+fn read_consolidations(rows: [Row], centers: Names) -> Consolidations {
+  claim if succeeds { are_consolidations_of(result, rows, centers) }
+
   steps = rows.map(row => Consolidation {
     absorbed: row.center(0, centers),
     into: row.center(1, centers),
     effective: Date.read(row.cells[2])
       else fail row.error("\"{row.cells[2]}\" isn't a date such as 2027-01-31"),
   })
+
+  prove every at, row in rows { row.says(steps[at], centers) }
 
   Consolidations.of(steps) catch conflict {
     match conflict {
@@ -127,6 +225,10 @@ fn read_consolidations(text: Str, centers: Names) -> Consolidations {
 }
 
 fn Row.center(self, column: Size, centers: Names) -> Text {
+  claim if succeeds {
+    centers.all.has(result) and is_same_name(result, @cell(column))
+  }
+
   centers.find(@cells[column])
     else fail @error("\"{@cells[column]}\" isn't in {File.rate_centers.file_name}")
 }

@@ -1,4 +1,4 @@
-import ./helpers { date }
+import ./helpers { date, row }
 
 const good_centers = "name,prefixes\n\"Ash, OR\",503-555 971555\nBirch,\nCedar,541-555\n"
 const good_carriers = "name\nAcme\n"
@@ -25,6 +25,36 @@ test "a number's rate center is the one that lists its prefix" {
   expect reference.center_of(number(each("503-555-0100", "971-555-0199"))) == "Ash, OR"
   expect reference.center_of(number("541-555-0100")) == "Cedar"
   expect reference.center_of(number("503-556-0100")) is none
+}
+
+test "every row is read, and every one of a center's prefixes" {
+  var centers = "name,prefixes\n", carriers = "name\n", consolidations: Text = header
+  for n in 0..30 {
+    prefixes = List.filled_by(n, exchange => "{200 + n}-{200 + exchange}").join(" ")
+    centers.add("Center {n},{prefixes}\n")
+    carriers.add("Carrier {n}\n")
+    if n > 0 {
+      consolidations.add("Center {n},Center {n - 1},{2000 + n}-01-01\n")
+    }
+  }
+
+  reference = Reference.parse(centers, carriers, consolidations)
+  expect reference.centers.all == List.filled_by(30, n => "Center {n}")
+  expect reference.carriers.all == List.filled_by(30, n => "Carrier {n}")
+  expect reference.consolidations.resolve("Center 29", date("2029-01-01")).steps
+    == List.filled_by(29, at => row("Center {29 - at}", "Center {28 - at}", "{2029 - at}-01-01"))
+  for n in 0..30 {
+    for exchange in 0..n {
+      expect reference.center_of(number("{200 + n}-{200 + exchange}-0100")) == "Center {n}"
+    }
+
+    expect reference.center_of(number("{200 + n}-{200 + n}-0100")) is none
+  }
+}
+
+test "a column that's named twice is refused, since either could be the one that's meant" {
+  expect refusal(consolidations: "absorbed,into,effective,{each("effective", " Effective")}\n")
+    == "consolidations.csv: two columns have the same name, on line 1"
 }
 
 test "columns go by name, and case, padding, other columns and a spreadsheet's marks don't matter" {
@@ -61,6 +91,9 @@ test "bad names are refused" {
   expect refusal(carriers: "name\nAcme\nACME\n") == `carriers.csv: line 3: "ACME" is listed twice`
   expect refusal(carriers: "name\n\"A\nYES\"\n")
     == "carriers.csv: line 2: the name has a control character"
+  expect refusal(centers: "name,prefixes\nPeña,\nPEN\u{303}A,\n")
+    == "rate_centers.csv: line 3: \"PEN\u{303}A\" is listed twice"
+  expect refusal(centers: "name,prefixes\n") == "rate_centers.csv: it lists no names"
   expect refusal(centers: "name,prefixes\n ,503-555\n")
     == "rate_centers.csv: line 2: the name is blank"
 }
@@ -68,6 +101,10 @@ test "bad names are refused" {
 test "bad prefixes are refused" {
   expect refusal(centers: "name,prefixes\nAsh,503 555\n")
     == `rate_centers.csv: line 2: "503" isn't a prefix such as 503-555`
+  expect refusal(centers: "name,prefixes\nAsh,503-555 971-555 541-555 541-155\n")
+    == `rate_centers.csv: line 2: "541-155" isn't a prefix such as 503-555`
+  expect refusal(centers: "name,prefixes\nAsh,503-555 971-555 503-555\n")
+    == `rate_centers.csv: line 2: 503-555 is already listed for "Ash"`
   expect refusal(centers: "name,prefixes\nAsh,503-555\nBirch,503555\n")
     == `rate_centers.csv: line 3: 503-555 is already listed for "Ash"`
 }
