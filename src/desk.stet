@@ -31,8 +31,35 @@ pub type Desk {
   stage: Stage = :number,
   offered: List<Text> = [],  // The numbered names that were last shown for the open question.
 }
+  // A list never outlasts its question, so a carrier can't be chosen as a rate center.
+  claim @stage.has_listed_names(@reference)
+  claim every name in @offered { @stage.accepts(name, @reference) }
 
-pub fn Desk.new(take reference: Reference) -> Desk { Desk { reference } }
+spec fn Stage.has_listed_names(self, reference: Reference) -> Bool {
+  centers = reference.centers.all
+  carriers = reference.carriers.all
+  match self {
+    :number | :origin(_) => true
+    :carrier(_, origin) => centers.has(origin)
+    :destination(_, origin, carrier) => centers.has(origin) and carriers.has(carrier)
+    :port_date(_, origin, carrier, destination) =>
+      centers.has(origin) and carriers.has(carrier) and centers.has(destination)
+  }
+}
+
+spec fn Stage.accepts(self, name: Text, reference: Reference) -> Bool {
+  match self {
+    :origin(_) | :destination(_, _, _) => reference.centers.all.has(name)
+    :carrier(_, _) => reference.carriers.all.has(name)
+    :number | :port_date(_, _, _, _) => false
+  }
+}
+
+pub fn Desk.new(take reference: Reference) -> Desk {
+  claim identical(result.reference, reference) and result.stage is :number
+
+  Desk { reference }
+}
 
 pub fn Desk.question(self) -> Question {
   match @stage {
@@ -51,15 +78,25 @@ pub fn Desk.prompt(self) -> Text {
 
 // Takes a line that the agent typed, and returns the lines to print.
 pub fn Desk.hear(edit self, line: Str) -> List<Text> {
+  spec before = old self
+  spec heard = unicode.trim(line)
+  claim identical(@reference, before.reference)
+  claim if heard.is_empty() {
+    identical(self, before) and result.is_empty()
+  } else {
+    match before.stage {
+      :number => @follows_number(heard)
+      :origin(_) | :carrier(_, _) | :destination(_, _, _) => @follows_name(before, heard, result)
+      :port_date(_, _, _, _) => @follows_date(before, heard, result)
+    }
+  }
+
   typed = unicode.trim(line)
   if typed.is_empty() { return [] }
   stage = copy @stage
   match stage {
     :number => @hear_number(typed)
-    :origin(number) => @hear_name(typed, origin => :carrier(number, origin))
-    :carrier(number, origin) => @hear_name(typed, carrier => :destination(number, origin, carrier))
-    :destination(number, origin, carrier) =>
-      @hear_name(typed, destination => :port_date(number, origin, carrier, destination))
+    :origin(_) | :carrier(_, _) | :destination(_, _, _) => @hear_name(typed)
     :port_date(number, origin, carrier, destination) => {
       port_date =
         Date.read(typed) else return ["  {quoted(typed)} isn't a date such as 2027-01-31."]
@@ -80,11 +117,79 @@ pub fn Desk.completions(self, typed: Str) -> List<Text> {
 
 // Drops the request that's under way.
 pub fn Desk.cancel(edit self) {
+  claim identical(@reference, old @reference) and @stage is :number
+
   @stage = :number
   @offered = []
 }
 
+// The number's rate center is the one that lists its prefix, and is only asked for if none does.
+spec fn Desk.follows_number(self, typed: Str) -> Bool {
+  number = Number.parse(typed) else return @stage is :number
+  if @reference.center_of(number) is some(center) {
+    @stage is :carrier(kept, origin) and kept == number and origin == center
+  } else {
+    @stage is :origin(kept) and kept == number
+  }
+}
+
+// The answer is the decision on the centers that were settled, for the date that was typed.
+spec fn Desk.follows_date(self, before: Desk, typed: Str, reply: [Text]) -> Bool {
+  :port_date(number, origin, carrier, destination) = before.stage else return false
+  port_date = Date.parse(typed) else return @stage == before.stage
+  decision = moves.decide(before.reference.consolidations, origin, destination, port_date)
+  @stage is :number
+    and reply.size >= 2
+    and reply[0] == "Move {number} to {destination}, leaving {carrier}?"
+    and decision.is_shown_by(reply[1..reply.size - 1])
+    and reply[reply.size - 1].is_empty()
+}
+
+// A name is settled only by its number in the list that's showing, or by a search that's certain.
+spec fn Desk.follows_name(self, before: Desk, typed: Str, reply: [Text]) -> Bool {
+  if not before.offered.is_empty() and every byte in typed.bytes { '0' <= byte <= '9' } {
+    if parsed_int(typed) is some(choice) and 1 <= choice <= before.offered.size {
+      return @has_settled(before, before.offered[choice - 1], reply)
+    }
+
+    return @stage == before.stage and @offered == before.offered
+  }
+
+  names = if before.stage is :carrier(_, _) {
+    before.reference.carriers
+  } else {
+    before.reference.centers
+  }
+
+  match names.interpret(typed) {
+    :certain(name) => @has_settled(before, name, reply)
+    :one_of(matches) => @stage == before.stage and @is_offering(matches, reply)
+    :unknown => @stage == before.stage and @offered.is_empty()
+  }
+}
+
+// The name is echoed and recorded as the answer to the open question, and no other answer changes.
+spec fn Desk.has_settled(self, before: Desk, name: Text, reply: [Text]) -> Bool {
+  @offered.is_empty() and reply.size == 1 and reply[0] == "  {name}" and match before.stage {
+    :origin(number) => @stage == :carrier(number, name)
+    :carrier(number, origin) => @stage == :destination(number, origin, name)
+    :destination(number, origin, carrier) => @stage == :port_date(number, origin, carrier, name)
+    :number | :port_date(_, _, _, _) => false
+  }
+}
+
+// Up to nine of the first matches are offered, each shown beside the number that chooses it.
+spec fn Desk.is_offering(self, matches: [Text], reply: [Text]) -> Bool {
+  @offered == matches[..min(matches.size, 9)]
+    and reply.size >= @offered.size
+    and every at, name in @offered { reply[at] == "  {at + 1}. {name}" }
+}
+
 fn Desk.hear_number(edit self, typed: Str) -> List<Text> {
+  proved require @stage is :number
+  claim identical(@reference, old @reference)
+  claim @follows_number(typed)
+
   number =
     Number.parse(typed) else return ["  {quoted(typed)} isn't a number such as 503-555-0142."]
   if @reference.center_of(number) is some(origin) {
@@ -96,7 +201,11 @@ fn Desk.hear_number(edit self, typed: Str) -> List<Text> {
   }
 }
 
-fn Desk.hear_name(edit self, typed: Str, next_stage: fn(Str) -> Stage) -> List<Text> {
+fn Desk.hear_name(edit self, typed: Str) -> List<Text> {
+  proved require @stage is :origin(_) | :carrier(_, _) | :destination(_, _, _)
+  claim identical(@reference, old @reference)
+  claim @follows_name(old self, typed, result)
+
   // While a list is showing, digits choose from it, and are never searched for.
   meaning: names.Meaning = if not @offered.is_empty() and typed.bytes.all(byte => byte.is_digit()) {
     :certain(@chosen(typed) else return ["  The list has no number {typed}."])
@@ -107,11 +216,20 @@ fn Desk.hear_name(edit self, typed: Str, next_stage: fn(Str) -> Stage) -> List<T
   @offered = []
   match meaning {
     :certain(name) => {
-      @stage = next_stage(name)
+      @stage = @stage.with_name(name)
       ["  {name}"]
     }
     :one_of(matches) => @offer(matches)
     :unknown => ["  Nothing matches {quoted(typed)}."]
+  }
+}
+
+fn Stage.with_name(self, name: Str) -> Stage {
+  match self {
+    :origin(number) => :carrier(number, name)
+    :carrier(number, origin) => :destination(number, origin, name)
+    :destination(number, origin, carrier) => :port_date(number, origin, carrier, name)
+    :number | :port_date(_, _, _, _) => panic("this question doesn't ask for a name")
   }
 }
 
@@ -125,6 +243,10 @@ fn Desk.names(self) -> read Names {
 }
 
 fn Desk.offer(edit self, matches: [Text]) -> List<Text> {
+  proved require every name in matches { @stage.accepts(name, @reference) }
+  claim identical(@reference, old @reference) and @stage == old @stage
+  claim @is_offering(matches, result)
+
   @offered = matches.first_items(max_offered)
   var lines = List<Text>()
   for index, name in @offered { lines.push("  {index + 1}. {name}") }

@@ -105,14 +105,54 @@ test "a list is forgotten at the next search or question" {
   expect desk.hear("7") == ["  Zone 7"]
 }
 
+// Its rate centers are Zone 10, Zone 11 and so on, and none lists a prefix.
+fn desk_with_zones(count: Size) -> Desk {
+  var zones = "name,prefixes\n"
+  for n in 10..10 + count { zones.add("Zone {n},\n") }
+  new_desk(zones, "")
+}
+
+test "each number in a list chooses the name beside it, and the answer is about that center" {
+  var desk = desk_with_zones(12)
+  from = each(1..=9)
+  to = each(1..=9)
+  origin = "Zone {9 + from}"
+  destination = "Zone {9 + to}"
+  _ = desk.hear("503-555-0142")
+  expect desk.hear("zone").has("  {from}. {origin}") and desk.hear("{from}") == ["  {origin}"]
+  _ = desk.hear("wire")
+  expect desk.hear("zone").has("  {to}. {destination}") and desk.hear("{to}") == ["  {destination}"]
+  expect desk.hear("2027-01-07")[1]
+    == if from == to {
+      "YES: on 2027-01-07 both are in {origin}."
+    } else {
+      "NO: on 2027-01-07 the number is in {origin}, but the destination is in {destination}."
+    }
+}
+
+test "a list that just fits is shown whole, and one more name is counted" {
+  count = each(9, 10)
+  var desk = desk_with_zones(count)
+  _ = desk.hear("503-555-0142")
+  expect desk.hear("zone").last()
+    == if count == 9 { "  9. Zone 18" } else { "  And 1 more. Type more of the name to see them." }
+}
+
 test "a long list is cut short, and says so" {
-  var many = "name,prefixes\n"
-  for n in 10..22 { many.add("Zone {n},\n") }
-  var desk = new_desk(many, "")
+  var desk = desk_with_zones(12)
   _ = desk.hear("503-555-0142")
   expect desk.hear("zone")[8..]
     == ["  9. Zone 18", "  And 3 more. Type more of the name to see them."]
   expect desk.hear("10") == ["  The list has no number 10."]
+}
+
+test "a number or a date is never completed with a name" {
+  var desk = new_desk()
+  expect desk.completions("7").is_empty()
+  _ = desk.talk(["503-555-0142", "wire"])
+  expect desk.completions("7") == ["Zone 7"]
+  _ = desk.hear("ash")
+  expect desk.completions("7").is_empty()
 }
 
 test "whatever is typed at any question, the reply is safe to print" (typed: Text) {
