@@ -28,8 +28,20 @@ fn load(folder: Path) -> Reference {
 
 fn read_file(folder: Path, file: File) -> Text { io.read_text("{folder}/{file.file_name}") }
 
+spec fn printed_form(lines: [Text]) -> [u8] { lines.flat_map(line => "{line}\n".bytes) }
+
 fn reply(edit desk: Desk, typed: Str) {
-  for line in desk.hear(typed) { Console.print(line) }
+  // Every line of the desk's reply is printed, in order, and nothing else is.
+  claim any Desk.hear(_, heard) returned lines {
+    heard == typed and io.printed() == printed_form(lines)
+  }
+
+  reply_lines = desk.hear(typed)
+  for at, line in reply_lines {
+    invariant io.printed() == printed_form(reply_lines[..at])
+
+    Console.print(line)
+  }
 }
 
 // Asks each question in a line editor, until the agent presses Ctrl-D.
