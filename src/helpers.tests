@@ -35,3 +35,13 @@ pub fn has_cycle(rows: [Consolidation]) -> Bool {
 
   not left.is_empty()
 }
+
+// Leaves out each row that would close a cycle.
+pub fn without_cycles(rows: [Consolidation]) -> List<Consolidation> {
+  var kept = List<Consolidation>()
+  for step in rows {
+    if not has_cycle(kept + [step]) { kept.push(step) }
+  }
+
+  kept
+}

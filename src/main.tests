@@ -1,8 +1,10 @@
 // These tests run the real main on a simulated machine.
 import extra/tui
 import server/scenarios {
-  HostProcess, CommandResult, becomes_true, run_command, start_command, write_file,
+  HostProcess, CommandResult, becomes_true, main_host, run_command, start_command, write_file,
 }
+import ./consolidations { Consolidation }
+import ./helpers { Center, Day, Drawn, has_cycle, january, rows_of, without_cycles }
 
 fn with_desk(scene: fn()) {
   scenarios.run(
@@ -40,6 +42,87 @@ test "a request is answered line by line" with scenarios {
         Number:
 
         """,
+    }
+  })
+}
+
+data Request { origin: Center, has_listed_prefix: Bool, destination: Center, day: Day }
+type Requests = List<Request> where 1 <= it.size <= 4
+
+// Each center lists one prefix. The consolidations spell its name in capitals.
+fn write_reference(rows: [Consolidation]) {
+  centers = Center.all.map(center => "{center.name},503-20{Int(center)}\n").join("")
+  steps = rows.map(row => "{row.absorbed},{row.into},{row.effective}\n".upper_ascii()).join("")
+  write_file("ref/rate_centers.csv", "name,prefixes\n{centers}")
+  write_file("ref/consolidations.csv", "absorbed,into,effective\n{steps}")
+}
+
+// A slow model of a chain: the center that it ends at, and the lines that show it.
+fn model_chain(rows: [Consolidation], title: Str, start: Center, day: Day) -> (Text, Text) {
+  in_effect = rows.filter(row => row.effective.day <= day)
+  var end: Text = start.name, steps = ""
+  while in_effect.first_where(row => row.absorbed == end) is some(row) {
+    steps.add("    absorbed into {row.into} on {row.effective}\n")
+    end = row.into
+  }
+
+  remark = if steps.is_empty() { " (no consolidation applies)" } else { "" }
+  (end, "  {title}: {start.name}{remark}\n{steps}")
+}
+
+// What the agent types for a request, and what the desk should print.
+fn model_request(rows: [Consolidation], request: Request) -> (Text, Text) {
+  Request { origin, has_listed_prefix, destination, day } = request
+  number = if has_listed_prefix { "503-20{Int(origin)}-0142" } else { "212-555-0142" }
+  var typed = "{number}\n", printed = "Number:\n"
+  if has_listed_prefix {
+    printed.add("  {number} is in {origin.name}\n")
+  } else {
+    typed.add("{origin.name}\n")
+    printed.add("  No rate center lists the prefix 212-555.\n")
+    printed.add("Number's rate center:\n  {origin.name}\n")
+  }
+
+  date = january(day)
+  typed.add("wire\n{destination.name}\n{date}\n")
+  printed.add("Losing carrier:\n  Acme Wireless\nDestination:\n  {destination.name}\nPort date:\n")
+  printed.add("Move {number} to {destination.name}, leaving Acme Wireless?\n")
+
+  (from, from_chain) = model_chain(rows, "Number's rate center", origin, day)
+  (to, to_chain) = model_chain(rows, "Destination", destination, day)
+  answer = if from == to {
+    "YES: on {date} both are in {to}."
+  } else {
+    "NO: on {date} the number is in {from}, but the destination is in {to}."
+  }
+
+  (typed, "{printed}{answer}\n{from_chain}{to_chain}\n")
+}
+
+test "a run of requests prints just what a plain model does" (
+  drawn: List<Drawn>,
+  requests: Requests,
+) with scenarios {
+  with_desk(() => {
+    rows = without_cycles(rows_of(drawn))
+    write_reference(rows)
+    modeled = requests.map(request => model_request(rows, request))
+    expect run_command("ref", input: modeled.map(((typed, _)) => copy typed).join(""))
+      == CommandResult {
+        stdout: modeled.map(((_, printed)) => copy printed).join("") + "Number:\n",
+      }
+  })
+}
+
+test "a file is refused exactly when it has a cycle" (drawn: List<Drawn>) with scenarios {
+  with_desk(() => {
+    rows = rows_of(drawn)
+    write_reference(rows)
+    run = run_command("ref")
+    if has_cycle(rows) {
+      expect run.exit_code == 2 and run.stdout == "" and run.stderr.contains("there's a cycle")
+    } else {
+      expect run == CommandResult { stdout: "Number:\n" }
     }
   })
 }
@@ -90,6 +173,21 @@ test "a missing folder or argument is reported" with scenarios {
   })
 }
 
+test "a file that's missing or isn't UTF-8 is never taken to be empty" with scenarios {
+  with_desk(() => {
+    path = "ref/{each(File.all).file_name}"
+    write_file(path, [0xff])
+    expect run_command("ref")
+      == CommandResult { exit_code: 2, stderr: "porting-desk: \"{path}\": it isn't UTF-8 text\n" }
+
+    main_host().edit_disk(disk => { _ = disk.files.swap_remove(path) })
+    expect run_command("ref") == CommandResult {
+      exit_code: 2,
+      stderr: "porting-desk: \"{path}\": no such file or folder\n",
+    }
+  })
+}
+
 test "a reader that goes away ends the tool with 141" with scenarios {
   with_desk(() => {
     process = start_command("ref")
@@ -133,6 +231,17 @@ test "Tab completes carriers and rate centers" with scenarios {
     expect screen(process).contains("NO: on 2024-07-14 the number is in Ash,")
     process.type_text("\u{4}")
     expect process.wait_for_exit(1s) == 0
+  })
+}
+
+test "Tab doesn't choose among several matches, and Ctrl-D partway is an error" with scenarios {
+  with_desk(() => {
+    process = start_at_terminal()
+    press(process, "503-555-0142\rwire\r", "Destination:")
+    press(process, "{each("hill", "bir")}\t\r", "Destination (a number from the list, or a name):")
+    press(process, "1\r", "  Birch Hill\nPort date:")
+    process.type_text("\u{4}")
+    expect process.wait_for_exit(1s) == 1
   })
 }
 

@@ -1,5 +1,5 @@
 import ./consolidations { Consolidation }
-import ./helpers { Center, Day, Drawn, date, has_cycle, january, row, rows_of }
+import ./helpers { Center, Day, Drawn, date, january, row, rows_of, without_cycles }
 
 fn valley() -> Consolidations {
   Consolidations.of([
@@ -60,11 +60,7 @@ fn territory(rows: [Consolidation], center: Str, port_date: Date) -> Set<Text> {
 }
 
 test "a move is allowed exactly within the pooled territory" (drawn: List<Drawn>, day: Day) {
-  var rows = List<Consolidation>()
-  for step in rows_of(drawn) {
-    if not has_cycle(rows + [step]) { rows.push(step) }
-  }
-
+  rows = without_cycles(rows_of(drawn))
   known = Consolidations.of(rows)
   for origin in Center.all {
     pooled = territory(rows, origin.name, january(day))
