@@ -31,7 +31,12 @@ END
 grep -qxF "  And 199,992 more. Type more of the name to see them." out
 grep -qxF "YES: on 2020-01-01 both are in Center $count." out
 grep -qxF "NO: on 2019-12-31 the number is in Center 0, but the destination is in Center $count." out
-test "$(grep -c 'absorbed into' out)" = $count
+
+# The whole chain is shown, in order.
+awk -v count=$count 'BEGIN {
+  for (i = 1; i <= count; i++) print "    absorbed into Center " i " on 2020-01-01"
+}' > chain
+grep 'absorbed into' out | cmp - chain
 
 echo "Center $count,Center 0,2030-01-01" >> ref/consolidations.csv
 code=0
