@@ -46,6 +46,13 @@ test "a lone match is only offered if any one of the typed words is scattered in
     == :one_of(["Salem Heights"])
 }
 
+test "the last word counts, however long the name is" {
+  start = "Valley ".repeat(each(5, 50))
+  names = names_of(["{start}North, OR", "{start}South, OR"])
+  expect names.interpret("{start}south") == :certain("{start}South, OR")
+  expect names.interpret(start) == :one_of(names.all)
+}
+
 test "a name that nothing matches is unknown" {
   expect centers().interpret("boston") == :unknown
   expect Names().interpret("a") == :unknown

@@ -52,6 +52,22 @@ test "every row is read, and every one of a center's prefixes" {
   }
 }
 
+test "each cell comes back as it was written, but for the space around it" (
+  cells: List<(Text, Text)>,
+) {
+  long = "Long ".repeat(200) + "name"
+  odd: List<(Text, Text)> = [("#1 \"A\", B", long), ("", ""), ("\u{a0}Peña\u{3000}", "a\r\nb")]
+  var writer = csv.Writer.for_programs(',')
+
+  // The columns that are ignored have names that are close to the real ones.
+  writer.write_row(["old name", "name (old)", "prefixes", "nam", "name"])
+  for (name, prefixes) in odd + cells { writer.write_row([name, "x", prefixes, "y", name]) }
+  expect read_rows(:rate_centers, writer.take_text()).map(found => copy found.cells)
+    == (odd + cells).map(((name, prefixes)) => trimmed([name, prefixes]))
+}
+
+fn trimmed(cells: [Str]) -> List<Text> { cells.map(cell => copy unicode.trim(cell)) }
+
 test "a column that's named twice is refused, since either could be the one that's meant" {
   expect refusal(consolidations: "absorbed,into,effective,{each("effective", " Effective")}\n")
     == "consolidations.csv: two columns have the same name, on line 1"
@@ -77,6 +93,10 @@ test "a bad consolidation is refused with its line" {
     == `consolidations.csv: line 2: "Ced" isn't in rate_centers.csv`
   expect refusal(consolidations: "{header}Birch,Cedar,2021-02-29")
     == `consolidations.csv: line 2: "2021-02-29" isn't a date such as 2027-01-31`
+  expect refusal(consolidations: "{header}Birch,Cedar,")
+    == `consolidations.csv: line 2: "" isn't a date such as 2027-01-31`
+  expect refusal(consolidations: header + each(",Cedar,2020-01-01", "Birch,,2020-01-01"))
+    == `consolidations.csv: line 2: "" isn't in rate_centers.csv`
   expect refusal(consolidations: "{header}Birch,Cedar")
     == "consolidations.csv: a row has a different number of cells than the header, on line 2"
 }
