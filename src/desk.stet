@@ -85,10 +85,15 @@ pub fn Desk.hear(edit self, line: Str) -> List<Text> {
     identical(self, before) and result.is_empty()
   } else {
     match before.stage {
-      :number => @follows_number(heard)
+      :number => @follows_number(heard, result)
       :origin(_) | :carrier(_, _) | :destination(_, _, _) => @follows_name(before, heard, result)
       :port_date(_, _, _, _) => @follows_date(before, heard, result)
     }
+  }
+
+  // Whatever is typed or listed, no line reads as a yes unless the number stays in its rate center.
+  claim every shown in result {
+    if shown.starts_with("YES") { before.is_allowed_on(heard) }
   }
 
   typed = unicode.trim(line)
@@ -109,6 +114,12 @@ pub fn Desk.hear(edit self, line: Str) -> List<Text> {
 
 // The names that could answer the open question and match what's typed so far, best first.
 pub fn Desk.completions(self, typed: Str) -> List<Text> {
+  claim match @stage {
+    :origin(_) | :destination(_, _, _) => result == @reference.centers.matches(typed)
+    :carrier(_, _) => result == @reference.carriers.matches(typed)
+    :number | :port_date(_, _, _, _) => result.is_empty()
+  }
+
   match @question() {
     :origin | :carrier | :destination => @names().matches(typed)
     :number | :port_date => []
@@ -123,11 +134,27 @@ pub fn Desk.cancel(edit self) {
   @offered = []
 }
 
+// Only an answer starts at the margin, so nothing that's echoed can pass for one.
+spec fn are_indented(lines: [Text]) -> Bool {
+  every line in lines { line.starts_with(" ") }
+}
+
+spec fn Desk.is_allowed_on(self, typed: Str) -> Bool {
+  known = @reference.consolidations
+  @stage is :port_date(_, origin, _, destination)
+    and Date.parse(typed) is some(date)
+    and known.final_center(origin, date) == known.final_center(destination, date)
+}
+
 // The number's rate center is the one that lists its prefix, and is only asked for if none does.
-spec fn Desk.follows_number(self, typed: Str) -> Bool {
+spec fn Desk.follows_number(self, typed: Str, reply: [Text]) -> Bool {
   number = Number.parse(typed) else return @stage is :number
   if @reference.center_of(number) is some(center) {
-    @stage is :carrier(kept, origin) and kept == number and origin == center
+    @stage is :carrier(kept, origin)
+      and kept == number
+      and origin == center
+      and reply.size == 1
+      and reply[0] == "  {number} is in {center}"
   } else {
     @stage is :origin(kept) and kept == number
   }
@@ -188,7 +215,8 @@ spec fn Desk.is_offering(self, matches: [Text], reply: [Text]) -> Bool {
 fn Desk.hear_number(edit self, typed: Str) -> List<Text> {
   proved require @stage is :number
   claim identical(@reference, old @reference)
-  claim @follows_number(typed)
+  claim @follows_number(typed, result)
+  claim are_indented(result)
 
   number =
     Number.parse(typed) else return ["  {quoted(typed)} isn't a number such as 503-555-0142."]
@@ -205,6 +233,7 @@ fn Desk.hear_name(edit self, typed: Str) -> List<Text> {
   proved require @stage is :origin(_) | :carrier(_, _) | :destination(_, _, _)
   claim identical(@reference, old @reference)
   claim @follows_name(old self, typed, result)
+  claim are_indented(result)
 
   // While a list is showing, digits choose from it, and are never searched for.
   meaning: names.Meaning = if not @offered.is_empty() and typed.bytes.all(byte => byte.is_digit()) {
@@ -246,6 +275,7 @@ fn Desk.offer(edit self, matches: [Text]) -> List<Text> {
   proved require every name in matches { @stage.accepts(name, @reference) }
   claim identical(@reference, old @reference) and @stage == old @stage
   claim @is_offering(matches, result)
+  claim are_indented(result)
 
   @offered = matches.first_items(max_offered)
   var lines = List<Text>()

@@ -55,6 +55,7 @@ pub proof fn the_future_changes_no_answer(
 // The answer, and then the chain that was followed from each center.
 pub fn Decision.lines(self) -> List<Text> {
   claim @is_shown_by(result)
+  claim every line in result { @is_allowed or not line.starts_with("YES") }
 
   var lines: List<Text> = [@answer()]
   lines.append(chain_lines("Number's rate center", @origin))
@@ -99,6 +100,7 @@ fn Decision.answer(self) -> Text {
 
 fn chain_lines(title: Str, chain: Chain) -> List<Text> {
   claim shows_chain(result, title, chain)
+  claim every line in result { line.starts_with(" ") }
 
   if chain.steps.is_empty() {
     return ["  {title}: {chain.start} (no consolidation applies)"]
