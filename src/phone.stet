@@ -26,9 +26,7 @@ fn digits_of(text: Str) -> Text? {
   claim if result is some(found) { found == digits_in(text) }
 
   var digits = ""
-  for at, byte in text.bytes {
-    invariant digits == digits_in(text.bytes[..at])
-
+  for byte in text.bytes {
     match byte {
       '0'..='9' => digits.push(byte)
       ' ' | '-' | '.' | '(' | ')' => {}

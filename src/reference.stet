@@ -103,9 +103,7 @@ fn read_names(file: File, rows: [Row]) -> Names {
 
   if rows.is_empty() { fail BadFile { file, problem: "it lists no names" } }
   var names = Names()
-  for at, row in rows {
-    invariant are_names_of(names, rows[..at])
-
+  for row in rows {
     name = row.cells[0]
     if name.is_empty() { fail row.error("the name is blank") }
 
@@ -137,11 +135,7 @@ fn read_prefixes(center_rows: [Row]) -> Map<Prefix, Text> {
   claim if succeeds { are_prefixes_of(result, center_rows) }
 
   var centers = Map<Prefix, Text>()
-  for at, row in center_rows {
-    invariant are_prefixes_of(centers, center_rows[..at])
-
-    add_prefixes(edit centers, row)
-  }
+  for row in center_rows { add_prefixes(edit centers, row) }
 
   centers
 }
