@@ -26,6 +26,9 @@
 - A consolidation dated on the port date itself is applied.
 - A cycle is refused whatever its dates. A rate center absorbed into itself is a cycle.
 - A name that's typed in full, in any case, is taken even if it's part of another name.
+- A search ignores case and accents, and reads a ligature or a curly apostrophe as its plain form, so
+  `coeur` finds Cœur and `o'fallon` finds O’Fallon. To count as typed in full, a name has to have
+  its accents.
 - A lone match is taken only if it contains each typed word. A match of scattered letters is offered
   as a list of one.
 - A list shows the nine best matches, and how many more there are. While it's showing, digits choose
@@ -35,7 +38,7 @@
 - The port date is typed as YYYY-MM-DD. It has no default, and may be in the past.
 - A blank line repeats the question.
 - The files are read once, at the start, and a link among them can't lead out of their folder.
-- A file is also refused for a missing column, a bad date or prefix, a prefix that's listed twice, a
-  blank or repeated name, a control character in a name, or a consolidation of an unlisted center.
-  There has to be at least one rate center and one carrier.
+- A file is also refused for a missing or repeated column, a bad date or prefix, a prefix that's listed
+  twice, a blank or repeated name, a control character in a name, or a consolidation of an unlisted
+  center. There has to be at least one rate center and one carrier.
 - History lasts for one run, and nothing is written to disk.
