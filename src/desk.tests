@@ -78,6 +78,13 @@ test "otherwise the agent names it, and chooses when there are several matches" 
     """
 }
 
+test "a move to a town that isn't listed gets no yes on account of its namesake" {
+  var desk = new_desk("name,prefixes\n\"Elk Harbor, WA\",206-555\n", "")
+  _ = desk.talk(["206-555-0142", "wire"])
+  expect desk.hear("Elk Harbor, OR") == ["  1. Elk Harbor, WA"]
+  expect desk.hear("2027-01-07") == [`  Nothing matches "2027-01-07".`]
+}
+
 test "a mistake or a blank line leaves the question open" {
   var desk = new_desk()
   expect desk.hear("555\u{1b}") == ["  \"555\u{fffd}\" isn't a number such as 503-555-0142."]

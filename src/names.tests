@@ -46,6 +46,17 @@ test "a lone match is only offered if any one of the typed words is scattered in
     == :one_of(["Salem Heights"])
 }
 
+test "a town that isn't listed isn't taken for its namesake in another state" {
+  (typed, listed) = each(
+    ("Portland, OR", "Portland, ME"),
+    ("Salem, OR", "North Salem, NY"),
+    ("York, NE", "New York, NY"),
+    ("newark ne", "Newark, NJ"),
+    ("elk or", "Elk Harbor, WA"),
+  )
+  expect names_of([listed]).interpret(typed) == :one_of([listed])
+}
+
 test "the last word counts, however long the name is" {
   start = "Valley ".repeat(each(5, 50))
   names = names_of(["{start}North, OR", "{start}South, OR"])
