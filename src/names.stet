@@ -61,6 +61,9 @@ pub fn Names.interpret(self, typed: Str) -> Meaning {
     not offered.is_empty() and every name in offered { @all.has(name) }
   }
 
+  // No name is taken because a typed word, such as a state, happens to be inside another word.
+  claim if result is :certain(name) and @find(typed) is none { is_no_coincidence(name, typed) }
+
   // A whole name is always taken. A partial one is taken exactly when it has a lone match that
   // contains each typed word, and otherwise the agent is offered all of its matches.
   claim if @find(typed) is some(whole) {
@@ -81,6 +84,16 @@ pub fn Names.interpret(self, typed: Str) -> Meaning {
     [only] if has_every_word(only, typed) => :certain(only)
     else => :one_of(matches)
   }
+}
+
+// What's typed is in the name in one piece, or else it has no comma, and its words all begin words.
+spec fn is_no_coincidence(name: Str, typed: Str) -> Bool {
+  folded = text_search.fold(name)
+  wanted = text_search.fold(typed)
+  folded.contains(wanted)
+    or (not wanted.has(',') and every word in wanted.word_list() {
+      any own in folded.word_list() { own.starts_with(word) }
+    })
 }
 
 pub spec fn contains_words(name: Str, typed: Str) -> Bool {

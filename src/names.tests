@@ -102,7 +102,24 @@ test "a part that's in two names is never taken for one of them" (
 type Word = List<Letter> where 1 <= it.size <= 3
 type Phrase = List<Word> where 1 <= it.size <= 5
 
-fn spell_phrase(phrase: Phrase) -> Text { phrase.map(word => spell(word)).join(" ") }
+fn spell_phrase(phrase: [Word]) -> Text { phrase.map(word => spell(word)).join(" ") }
+
+test "a town in one state is never taken for a town in another" (
+  town: Phrase,
+  before: Phrase?,
+  listed_state: (Letter, Letter),
+  typed_state: (Letter, Letter),
+) {
+  listed_town = spell_phrase(if before is some(words) { words[..1] + town } else { town })
+  listed = "{listed_town}, {listed_state.0}{listed_state.1}"
+  meaning = names_of([listed]).interpret("{spell_phrase(town)}, {typed_state.0}{typed_state.1}")
+  expect (meaning is :certain(_)) == (typed_state == listed_state)
+}
+
+test "no part of a name counts for two typed words" (town: Phrase, extra: Word) {
+  listed = spell_phrase(town)
+  expect names_of([listed]).interpret("{listed} {spell(extra)}") is not :certain(_)
+}
 
 fn has_letters_in_order(name: Str, word: Str) -> Bool {
   var found = 0
