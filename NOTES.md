@@ -29,8 +29,9 @@
 - A search ignores case and accents, and reads a ligature or a curly apostrophe as its plain form, so
   `coeur` finds Cœur and `o'fallon` finds O’Fallon. To count as typed in full, a name has to have
   its accents.
-- A lone match is taken only if it contains each typed word. A match of scattered letters is offered
-  as a list of one.
+- A lone match is taken if it contains what's typed in one piece, or if no comma is typed and each
+  typed word begins a different word of it. Otherwise it's offered as a list of one, so `Portland, OR`
+  is never taken for Portland, ME.
 - A list shows the nine best matches, and how many more there are. While it's showing, digits choose
   from it, and anything else is a new search.
 - Numbers are North American: ten digits, perhaps after 1 or +1. Neither the area code nor the

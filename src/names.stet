@@ -64,15 +64,15 @@ pub fn Names.interpret(self, typed: Str) -> Meaning {
   // No name is taken because a typed word, such as a state, happens to be inside another word.
   claim if result is :certain(name) and @find(typed) is none { is_no_coincidence(name, typed) }
 
-  // A whole name is always taken. A partial one is taken exactly when it has a lone match that
-  // contains each typed word, and otherwise the agent is offered all of its matches.
+  // A whole name is always taken. A partial one is taken exactly when it has a lone match that's
+  // clear, and otherwise the agent is offered all of its matches.
   claim if @find(typed) is some(whole) {
     result == :certain(whole)
   } else {
     match result {
-      :certain(name) => @matches(typed) == [name] and contains_words(name, typed)
+      :certain(name) => @matches(typed) == [name] and is_clear_match(name, typed)
       :one_of(offered) =>
-        offered == @matches(typed) and not (offered.size == 1 and contains_words(offered[0], typed))
+        offered == @matches(typed) and not (offered.size == 1 and is_clear_match(offered[0], typed))
       :unknown => @matches(typed).is_empty()
     }
   }
@@ -81,7 +81,7 @@ pub fn Names.interpret(self, typed: Str) -> Meaning {
   matches = @matches(typed)
   match matches {
     [] => :unknown
-    [only] if has_every_word(only, typed) => :certain(only)
+    [only] if is_clear_match(only, typed) => :certain(only)
     else => :one_of(matches)
   }
 }
@@ -96,15 +96,23 @@ spec fn is_no_coincidence(name: Str, typed: Str) -> Bool {
     })
 }
 
-pub spec fn contains_words(name: Str, typed: Str) -> Bool {
-  every word in text_search.fold(typed).word_list() { text_search.fold(name).contains(word) }
-}
-
-// A match of scattered letters may be chance, as when the name that was meant is mistyped or isn't
-// listed, so the agent has to confirm it even if it's the only one.
-fn has_every_word(name: Str, typed: Str) -> Bool {
-  claim result == contains_words(name, typed)
+// Other matches may be chance, as when the name that was meant is mistyped or isn't listed, so the
+// agent has to confirm one even if it's the only one. "Portland, OR" matches Portland, ME.
+fn is_clear_match(name: Str, typed: Str) -> Bool {
+  claim if result { is_no_coincidence(name, typed) }
+  claim if text_search.fold(name).contains(text_search.fold(typed)) { result }
 
   folded = text_search.fold(name)
-  text_search.fold(typed).words().all(word => folded.contains(word))
+  wanted = text_search.fold(typed)
+  if folded.contains(wanted) { return true }
+
+  // What follows a comma is a state, so "York, NE" doesn't mean New York, NY.
+  if wanted.has(',') { return false }
+
+  // Each typed word has to begin a word of its own, so "newark ne" doesn't mean Newark, NJ.
+  name_words = folded.words().list()
+  typed_words = wanted.words().list()
+  typed_words.all(word => count_starting(word, typed_words) <= count_starting(word, name_words))
 }
+
+fn count_starting(start: Str, words: [Str]) -> Int { words.count(word => word.starts_with(start)) }

@@ -130,14 +130,27 @@ fn has_letters_in_order(name: Str, word: Str) -> Bool {
   found == word.size
 }
 
+// Tries every way to give each typed word a different word of the name to begin.
+fn begin_different_words(typed: [Str], own: [Str]) -> Bool {
+  first = typed.first() else return true
+  for at, word in own {
+    if word.starts_with(first) and begin_different_words(typed[1..], own[..at] + own[at + 1..]) {
+      return true
+    }
+  }
+
+  false
+}
+
 // A slow model of the rules in NOTES.md, for lower-case ASCII. It lists matches alphabetically.
 fn model_meaning(listed: [Text], typed: Str) -> Meaning {
   if listed.any(name => name == typed) { return :certain(typed) }
   words = typed.words().list()
   matching = listed.filter(name => words.all(word => has_letters_in_order(name, word))).sorted()
   if matching.is_empty() { return :unknown }
-  if matching.size == 1 and words.all(word => matching[0].contains(word)) {
-    return :certain(matching[0])
+  if matching is [only]
+      and (only.contains(typed) or begin_different_words(words, only.words().list())) {
+    return :certain(only)
   }
 
   :one_of(matching)
