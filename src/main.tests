@@ -245,6 +245,20 @@ test "Tab doesn't choose among several matches, and Ctrl-D partway is an error" 
   })
 }
 
+test "Tab and Enter ask about a name that Enter alone would ask about" with scenarios {
+  with_desk(() => {
+    write_file(
+      "ref/rate_centers.csv",
+      "name,prefixes\nAsh,503-555\nSalem,\nSalem Heights,\n\"Portland, ME\",\n",
+    )
+    write_file("ref/consolidations.csv", "absorbed,into,effective\n")
+    process = start_at_terminal()
+    press(process, "503-555-0142\rwire\r", "Destination:")
+    typed = each("sal", "Portland, OR")
+    press(process, "{typed}\t\r", "Destination (a number from the list, or a name):")
+  })
+}
+
 test "Ctrl-C drops the request and its list, and each question has its own history" with scenarios {
   with_desk(() => {
     process = start_at_terminal()
