@@ -167,3 +167,32 @@ test "whatever is typed at any question, the reply is safe to print" (typed: Tex
   _ = desk.talk(["212-555-0100", "ash", "wire", "birch", "1"][..each(0..=5)])
   expect desk.hear(typed).all(line => printf.replace_control_chars(line) == line)
 }
+
+// Generated names are short and have few characters, so that one often begins or matches another.
+table Stroke | typed: Str {
+  a          | "a"
+  b          | "B"
+  space      | " "
+}
+
+type Strokes = List<Stroke> where 1 <= it.size <= 3
+
+fn spell(strokes: [Stroke]) -> Text { strokes.map(stroke => stroke.typed).join("") }
+
+// The line editor as its docs describe it: Tab fills in the only completion, or the beginning that
+// they all share, or else lists them and leaves the line as it is.
+fn Desk.line_after_tab(self, typed: Str) -> Text {
+  candidates = @completions(typed)
+  var common = candidates.first() else return typed
+  for candidate in candidates { common = common.common_prefix(candidate) }
+  if candidates.size == 1 or common.size > typed.size { common } else { typed }
+}
+
+test "one Tab never changes what Enter does" (endings: List<Strokes>, strokes: Strokes) {
+  listed = Set.of(["AaB"] + endings.map(ending => "AaB{spell(ending).trim_end()}")).keys()
+  var desk = new_desk("name,prefixes\n{listed.join(",\n")},\n", "")
+  _ = desk.hear("503-555-0142")
+  typed = spell(strokes)
+  var after_tab = copy desk
+  expect after_tab.hear(desk.line_after_tab(typed)) == desk.hear(typed)
+}
