@@ -112,18 +112,33 @@ pub fn Desk.hear(edit self, line: Str) -> List<Text> {
   }
 }
 
-// The names that could answer the open question and match what's typed so far, best first.
-pub fn Desk.completions(self, typed: Str) -> List<Text> {
+// What Tab offers for the line so far, best first.
+pub fn Desk.completions(self, line: Str) -> List<Text> {
+  spec heard = unicode.trim(line)
   claim match @stage {
-    :origin(_) | :destination(_, _, _) => result == @reference.centers.matches(typed)
-    :carrier(_, _) => result == @reference.carriers.matches(typed)
+    :origin(_) | :destination(_, _, _) => offers_all(result, @reference.centers.matches(heard))
+    :carrier(_, _) => offers_all(result, @reference.carriers.matches(heard))
     :number | :port_date(_, _, _, _) => result.is_empty()
   }
 
-  match @question() {
-    :origin | :carrier | :destination => @names().matches(typed)
-    :number | :port_date => []
+  // The editor fills in a lone completion, so there's one only for a name that Enter would take.
+  claim if result.size == 1 { @names().interpret(heard) == :certain(result[0]) }
+
+  if @stage is :number | :port_date(_, _, _, _) { return [] }
+  typed = unicode.trim(line)
+  matches = @names().matches(typed)
+  match matches {
+    [] => []
+    [only] if not typed.is_empty() and @names().interpret(typed) == :certain(only) => matches
+
+    // The editor would also fill in a beginning that they all share, which may be a whole name. A
+    // blank shares none, so it lists them.
+    else => matches + [""]
   }
+}
+
+spec fn offers_all(completions: [Text], matches: [Text]) -> Bool {
+  completions == matches or completions == matches + [""]
 }
 
 // Drops the request that's under way.

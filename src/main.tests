@@ -259,6 +259,15 @@ test "Tab and Enter ask about a name that Enter alone would ask about" with scen
   })
 }
 
+test "further Tabs step through the matches" with scenarios {
+  with_desk(() => {
+    process = start_at_terminal()
+    press(process, "503-555-0142\rwire\r", "Destination:")
+    (keys, name) = each(("bir\t\t\t", "Birch Falls"), ("cdr\t\t", "Cedar Hill"))
+    press(process, "{keys}\r\r", "  {name}\nPort date:")
+  })
+}
+
 test "Ctrl-C drops the request and its list, and each question has its own history" with scenarios {
   with_desk(() => {
     process = start_at_terminal()
