@@ -259,6 +259,19 @@ test "Tab and Enter ask about a name that Enter alone would ask about" with scen
   })
 }
 
+test "Tab doesn't turn a number from the list into another name" with scenarios {
+  with_desk(() => {
+    write_file("ref/carriers.csv", "name\nAcme East\nAcme North\nAcme Wireless\nLevel 3\n")
+    process = start_at_terminal()
+    press(
+      process,
+      "503-555-0142\racme\r",
+      "3. Acme Wireless\nLosing carrier (a number from the list, or a name):",
+    )
+    press(process, "3\t\r", "  Acme Wireless\nDestination:")
+  })
+}
+
 test "further Tabs step through the matches" with scenarios {
   with_desk(() => {
     process = start_at_terminal()
