@@ -172,6 +172,7 @@ test "whatever is typed at any question, the reply is safe to print" (typed: Tex
 table Stroke | typed: Str {
   a          | "a"
   b          | "B"
+  one        | "1"
   space      | " "
 }
 
@@ -191,7 +192,9 @@ fn Desk.line_after_tab(self, typed: Str) -> Text {
 test "one Tab never changes what Enter does" (endings: List<Strokes>, strokes: Strokes) {
   listed = Set.of(["AaB"] + endings.map(ending => "AaB{spell(ending).trim_end()}")).keys()
   var desk = new_desk("name,prefixes\n{listed.join(",\n")},\n", "")
-  _ = desk.hear("503-555-0142")
+
+  // The search for "aa" leaves a list showing, if there are several names.
+  _ = desk.talk(["503-555-0142", each("", "aa")])
   typed = spell(strokes)
   var after_tab = copy desk
   expect after_tab.hear(desk.line_after_tab(typed)) == desk.hear(typed)
