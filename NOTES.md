@@ -35,7 +35,7 @@
 - A list shows the nine best matches, and how many more there are. While it's showing, digits choose
   from it, and anything else is a new search.
 - Tab fills in a name only if Enter would take it. Otherwise it lists the matches, and further Tabs
-  step through them.
+  step through them. It leaves a number from the list as it is.
 - Numbers are North American: ten digits, perhaps after 1 or +1. Neither the area code nor the
   exchange begins with 0 or 1.
 - The port date is typed as YYYY-MM-DD. It has no default, and may be in the past.

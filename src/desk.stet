@@ -116,6 +116,7 @@ pub fn Desk.hear(edit self, line: Str) -> List<Text> {
 pub fn Desk.completions(self, line: Str) -> List<Text> {
   spec heard = unicode.trim(line)
   claim match @stage {
+    _ if @is_choice(heard) => result.is_empty()
     :origin(_) | :destination(_, _, _) => offers_all(result, @reference.centers.matches(heard))
     :carrier(_, _) => offers_all(result, @reference.carriers.matches(heard))
     :number | :port_date(_, _, _, _) => result.is_empty()
@@ -124,8 +125,8 @@ pub fn Desk.completions(self, line: Str) -> List<Text> {
   // The editor fills in a lone completion, so there's one only for a name that Enter would take.
   claim if result.size == 1 { @names().interpret(heard) == :certain(result[0]) }
 
-  if @stage is :number | :port_date(_, _, _, _) { return [] }
   typed = unicode.trim(line)
+  if @is_choice(typed) or @stage is :number | :port_date(_, _, _, _) { return [] }
   matches = @names().matches(typed)
   match matches {
     [] => []
@@ -246,12 +247,12 @@ fn Desk.hear_number(edit self, typed: Str) -> List<Text> {
 
 fn Desk.hear_name(edit self, typed: Str) -> List<Text> {
   proved require @stage is :origin(_) | :carrier(_, _) | :destination(_, _, _)
+  proved require not typed.is_empty()
   claim identical(@reference, old @reference)
   claim @follows_name(old self, typed, result)
   claim are_indented(result)
 
-  // While a list is showing, digits choose from it, and are never searched for.
-  meaning: names.Meaning = if not @offered.is_empty() and typed.bytes.all(byte => byte.is_digit()) {
+  meaning: names.Meaning = if @is_choice(typed) {
     :certain(@chosen(typed) else return ["  The list has no number {typed}."])
   } else {
     @names().interpret(typed)
@@ -275,6 +276,11 @@ fn Stage.with_name(self, name: Str) -> Stage {
     :destination(number, origin, carrier) => :port_date(number, origin, carrier, name)
     :number | :port_date(_, _, _, _) => panic("this question doesn't ask for a name")
   }
+}
+
+// While a list is showing, digits choose from it, and are never searched for.
+fn Desk.is_choice(self, typed: Str) -> Bool {
+  not @offered.is_empty() and not typed.is_empty() and typed.bytes.all(byte => byte.is_digit())
 }
 
 fn Desk.chosen(self, digits: Str) -> Str? {
