@@ -10,6 +10,21 @@
   refused, even if the two rows are the same.
 - **Can a rate center be absorbed into one that's already gone?** It's accepted. If A goes into B in
   2022, and B went into C in 2020, then A resolves to itself until 2022, and to C from then on.
+- **Should every partial name be confirmed?** A clear, lone match is taken and echoed. So if Salem, OR
+  isn't listed, typing it takes West Salem, OR, and `york ne` takes New York, NY. Confirming would cost
+  a keypress for each name.
+- **Should a script stop at its first mistake?** The question is repeated, as it is for a person. So after
+  an unlisted destination, the next request's destination and date can answer for this request's
+  number, and the run still exits with 0.
+- **Should a list outlast a search that finds nothing?** It's dropped, though it's still on the screen.
+  So after the slip `3x`, a `3` is a search, and takes Level 3 if that's its lone match.
+- **Are names that only look alike the same name?** Those that differ in their inner spaces, an invisible
+  character or the kind of apostrophe are different centers. A consolidation of one doesn't apply to
+  the other, and the files aren't refused.
+- **Should the desk notice that the files have changed?** It doesn't, so one that's left open answers
+  from the old consolidations, with no warning.
+- **Should an unlikely port date be questioned?** Any real date is taken, so the slip 2207 for 2027
+  applies every consolidation that's been announced.
 
 ## Rules that must always hold
 
