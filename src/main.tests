@@ -22,6 +22,32 @@ fn with_desk(scene: fn()) {
   )
 }
 
+// These files have names that are easily taken for others.
+fn with_lookalikes(scene: fn(), more_centers: Str = "") {
+  centers = """
+    name,prefixes
+    "Alder Creek, OR",541-555
+    "Cedar Valley, OR",458-555
+    "Dale Junction, OR",
+    "Elk Harbor, WA",206-555
+    "New York Zone 12, NY",212-555
+    "Portland, ME",207-555
+    "West Salem, OR",503-555
+    """
+  carriers = "name\nCascade Fiber\nCascade Telephone\nCascade Wireless\nHarbor Fiber\nLevel 3\n"
+  consolidations = """
+    absorbed,into,effective
+    "Alder Creek, OR","Cedar Valley, OR",2019-03-01
+    "Dale Junction, OR","Cedar Valley, OR",2021-01-01
+    """
+  with_desk(() => {
+    write_file("ref/rate_centers.csv", "{centers}\n{more_centers}")
+    write_file("ref/carriers.csv", carriers)
+    write_file("ref/consolidations.csv", consolidations)
+    scene()
+  })
+}
+
 test "a request is answered line by line" with scenarios {
   with_desk(() => {
     expect run_command("ref", input: "503-555-0142\r\nwire\nbir hil\n2024-07-15") == CommandResult {
@@ -38,6 +64,59 @@ test "a request is answered line by line" with scenarios {
           Number's rate center: Ash
             absorbed into Birch Hill on 2024-07-15
           Destination: Birch Hill (no consolidation applies)
+
+        Number:
+
+        """,
+    }
+  })
+}
+
+test "text with a comma is taken only for a name that it begins" with scenarios {
+  with_lookalikes(() => {
+    input = """
+      503-555-0142
+      Harbor Fiber
+      Salem, OR
+
+      1
+      2027-01-07
+      207-555-0100
+      Level 3
+      Land, ME
+      PORTLAND, m
+      2027-01-07
+      """
+    expect run_command("ref", input: input) == CommandResult {
+      stdout: """
+        Number:
+          503-555-0142 is in West Salem, OR
+        Losing carrier:
+          Harbor Fiber
+        Destination:
+          1. West Salem, OR
+        Destination (a number from the list, or a name):
+        Destination (a number from the list, or a name):
+          West Salem, OR
+        Port date:
+        Move 503-555-0142 to West Salem, OR, leaving Harbor Fiber?
+        YES: on 2027-01-07 both are in West Salem, OR.
+          Number's rate center: West Salem, OR (no consolidation applies)
+          Destination: West Salem, OR (no consolidation applies)
+
+        Number:
+          207-555-0100 is in Portland, ME
+        Losing carrier:
+          Level 3
+        Destination:
+          1. Portland, ME
+        Destination (a number from the list, or a name):
+          Portland, ME
+        Port date:
+        Move 207-555-0100 to Portland, ME, leaving Level 3?
+        YES: on 2027-01-07 both are in Portland, ME.
+          Number's rate center: Portland, ME (no consolidation applies)
+          Destination: Portland, ME (no consolidation applies)
 
         Number:
 
@@ -256,6 +335,18 @@ test "Tab and Enter ask about a name that Enter alone would ask about" with scen
     press(process, "503-555-0142\rwire\r", "Destination:")
     typed = each("sal", "Portland, OR")
     press(process, "{typed}\t\r", "Destination (a number from the list, or a name):")
+  })
+}
+
+test "Tab doesn't fill in a name that only ends with the town that's typed" with scenarios {
+  with_lookalikes(() => {
+    process = start_at_terminal()
+    press(process, "503-555-0142\rharb\r", "Destination:")
+    press(
+      process,
+      "Salem, OR\t\r",
+      "  1. West Salem, OR\nDestination (a number from the list, or a name):",
+    )
   })
 }
 

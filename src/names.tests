@@ -57,6 +57,11 @@ test "a town that isn't listed isn't taken for its namesake in another state" {
   expect names_of([listed]).interpret(typed) == :one_of([listed])
 }
 
+test "a town that isn't listed isn't taken for one whose name ends the same way" {
+  typed = each("Salem, OR", "salem, o", "Salem,", "st Salem, OR", ", OR", "Salem， OR")
+  expect names_of(["West Salem, OR"]).interpret(typed) == :one_of(["West Salem, OR"])
+}
+
 test "the last word counts, however long the name is" {
   start = "Valley ".repeat(each(5, 50))
   names = names_of(["{start}North, OR", "{start}South, OR"])
