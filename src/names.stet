@@ -64,6 +64,11 @@ pub fn Names.interpret(self, typed: Str) -> Meaning {
   // No name is taken because a typed word, such as a state, happens to be inside another word.
   claim if result is :certain(name) and @find(typed) is none { is_no_coincidence(name, typed) }
 
+  // A town and its state are never taken for a name that doesn't begin with them.
+  claim if result is :certain(name) and text_search.fold(typed).has(',') {
+    is_same_name(name, typed) or text_search.fold(name).starts_with(text_search.fold(typed))
+  }
+
   // A whole name is always taken. A partial one is taken exactly when it has a lone match that's
   // clear, and otherwise the agent is offered all of its matches.
   claim if @find(typed) is some(whole) {

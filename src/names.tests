@@ -121,6 +121,20 @@ test "a town in one state is never taken for a town in another" (
   expect (meaning is :certain(_)) == (typed_state == listed_state)
 }
 
+test "of the pieces of a name that have its comma, just those that begin it are taken" (
+  town: Phrase,
+) {
+  listed = "{spell_phrase(town)}, ab"
+  comma = listed.size - 4
+  for start in 0..=comma {
+    for end in comma + 1..=listed.size {
+      piece = listed[start..end]
+      meaning = names_of([listed]).interpret(piece.upper_ascii().replace("A", "Á"))
+      expect meaning == if start == 0 { :certain(listed) } else { :one_of([listed]) }
+    }
+  }
+}
+
 test "no part of a name counts for two typed words" (town: Phrase, extra: Word) {
   listed = spell_phrase(town)
   expect names_of([listed]).interpret("{listed} {spell(extra)}") is not :certain(_)
