@@ -10,9 +10,6 @@
   refused, even if the two rows are the same.
 - **Can a rate center be absorbed into one that's already gone?** It's accepted. If A goes into B in
   2022, and B went into C in 2020, then A resolves to itself until 2022, and to C from then on.
-- **Should every partial name be confirmed?** A clear, lone match is taken and echoed. So if Salem, OR
-  isn't listed, typing it takes West Salem, OR, and `york ne` takes New York, NY. Confirming would cost
-  a keypress for each name.
 - **Should a script stop at its first mistake?** The question is repeated, as it is for a person. So after
   an unlisted destination, the next request's destination and date can answer for this request's
   number, and the run still exits with 0.
@@ -35,6 +32,7 @@
 4. A reference file with a cycle of consolidations is refused when it's loaded.
 5. The chain that I'm shown is the one that was followed, and each step of it is in the reference file.
 6. If I type a partial name that matches several, the desk asks me which, and doesn't guess.
+7. If I type a name with a comma, the desk asks before taking any name that doesn't begin with it.
 
 ## Other rules
 
@@ -44,9 +42,9 @@
 - A search ignores case and accents, and reads a ligature or a curly apostrophe as its plain form, so
   `coeur` finds Cœur and `o'fallon` finds O’Fallon. To count as typed in full, a name has to have
   its accents.
-- A lone match is taken if it contains what's typed in one piece, or if no comma is typed and each
-  typed word begins a different word of it. Otherwise it's offered as a list of one, so `Portland, OR`
-  is never taken for Portland, ME.
+- If a comma is typed, a lone match is taken if it begins with what's typed, ignoring case and accents.
+  With no comma, it's taken if it contains what's typed in one piece, or if each typed word begins a
+  different word of it. Otherwise it's offered as a list of one. This goes for carriers too.
 - A list shows the nine best matches, and how many more there are. While it's showing, digits choose
   from it, and anything else is a new search.
 - Tab fills in a name only if Enter would take it. Otherwise it lists the matches, and further Tabs

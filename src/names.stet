@@ -105,14 +105,18 @@ spec fn is_no_coincidence(name: Str, typed: Str) -> Bool {
 // agent has to confirm one even if it's the only one. "Portland, OR" matches Portland, ME.
 fn is_clear_match(name: Str, typed: Str) -> Bool {
   claim if result { is_no_coincidence(name, typed) }
-  claim if text_search.fold(name).contains(text_search.fold(typed)) { result }
+  claim if text_search.fold(typed).has(',') {
+    result == text_search.fold(name).starts_with(text_search.fold(typed))
+  } else {
+    result or not text_search.fold(name).contains(text_search.fold(typed))
+  }
 
   folded = text_search.fold(name)
   wanted = text_search.fold(typed)
-  if folded.contains(wanted) { return true }
 
-  // What follows a comma is a state, so "York, NE" doesn't mean New York, NY.
-  if wanted.has(',') { return false }
+  // Text with a comma names a town and its state, so "Salem, OR" doesn't mean West Salem, OR.
+  if wanted.has(',') { return folded.starts_with(wanted) }
+  if folded.contains(wanted) { return true }
 
   // Each typed word has to begin a word of its own, so "newark ne" doesn't mean Newark, NJ.
   name_words = folded.words().list()

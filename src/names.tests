@@ -22,8 +22,14 @@ test "a whole name is taken even if it's part of another" {
 }
 
 test "words that only one name has are taken, in any order and case, with or without accents" {
-  expect centers().interpret(each("port me", "ME PORT", "land, m")) == :certain("Portland, ME")
+  expect centers().interpret(each("port me", "ME PORT", "PORTLAND, m")) == :certain("Portland, ME")
   expect centers().interpret(each("canon", "CAÑ")) == :certain("Cañon City")
+}
+
+test "text with a comma has to begin the name, and other text needn't" {
+  expect centers().interpret("land, m") == :one_of(["Portland, ME"])
+  expect names_of(["West Salem, OR"]).interpret("salem") == :certain("West Salem, OR")
+  expect names_of(["New York, NY"]).interpret("york ne") == :certain("New York, NY")
 }
 
 test "several matches are offered, best first" {
@@ -109,7 +115,7 @@ type Phrase = List<Word> where 1 <= it.size <= 5
 
 fn spell_phrase(phrase: [Word]) -> Text { phrase.map(word => spell(word)).join(" ") }
 
-test "a town in one state is never taken for a town in another" (
+test "a town and its state are never taken for another town or state" (
   town: Phrase,
   before: Phrase?,
   listed_state: (Letter, Letter),
@@ -118,7 +124,7 @@ test "a town in one state is never taken for a town in another" (
   listed_town = spell_phrase(if before is some(words) { words[..1] + town } else { town })
   listed = "{listed_town}, {listed_state.0}{listed_state.1}"
   meaning = names_of([listed]).interpret("{spell_phrase(town)}, {typed_state.0}{typed_state.1}")
-  expect (meaning is :certain(_)) == (typed_state == listed_state)
+  expect (meaning is :certain(_)) == (typed_state == listed_state and before is none)
 }
 
 test "of the pieces of a name that have its comma, just those that begin it are taken" (
@@ -167,12 +173,14 @@ fn model_meaning(listed: [Text], typed: Str) -> Meaning {
   words = typed.words().list()
   matching = listed.filter(name => words.all(word => has_letters_in_order(name, word))).sorted()
   if matching.is_empty() { return :unknown }
-  if matching is [only]
-      and (only.contains(typed) or begin_different_words(words, only.words().list())) {
-    return :certain(only)
+  [only] = matching else return :one_of(matching)
+  is_taken = if typed.has(',') {
+    only.starts_with(typed)
+  } else {
+    only.contains(typed) or begin_different_words(words, only.words().list())
   }
 
-  :one_of(matching)
+  if is_taken { :certain(only) } else { :one_of(matching) }
 }
 
 fn expect_model_meaning(names: Names, typed: Str) {
@@ -185,6 +193,12 @@ test "what's typed means what a plain search says" (listed: List<Phrase>, typed:
   var names = Names()
   for phrase in listed { _ = names.add(spell_phrase(phrase)) }
   expect_model_meaning(names, spell_phrase(typed))
+}
+
+test "it does with commas too" (listed: List<(Phrase, Word)>, town: Phrase, state: Word) {
+  var names = Names()
+  for (phrase, word) in listed { _ = names.add("{spell_phrase(phrase)}, {spell(word)}") }
+  expect_model_meaning(names, "{spell_phrase(town)}{each(", ", ",", " ")}{spell(state)}")
 }
 
 // fuzzy searches a list of 256 names or more with other code than it does a short one.
