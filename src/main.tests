@@ -363,6 +363,16 @@ test "Tab doesn't turn a number from the list into another name" with scenarios 
   })
 }
 
+test "a slip leaves the list in force, and the prompt says so" with scenarios {
+  with_lookalikes(() => {
+    process = start_at_terminal()
+    asking = "Losing carrier (a number from the list, or a name):"
+    press(process, "503-555-0142\rcascade\r", "  3. Cascade Telephone\n{asking}")
+    press(process, "3x\r", "  Nothing matches \"3x\".\n{asking}")
+    press(process, "3{each("", "\t")}\r", "  Cascade Telephone\nDestination:")
+  })
+}
+
 test "further Tabs step through the matches" with scenarios {
   with_desk(() => {
     process = start_at_terminal()
