@@ -91,6 +91,11 @@ pub fn Desk.hear(edit self, line: Str) -> List<Text> {
     }
   }
 
+  // While a question is open, its list stays in force unless the reply shows another.
+  claim if @stage == before.stage and @offered != before.offered {
+    not @offered.is_empty() and shows_list(result, @offered)
+  }
+
   // Whatever is typed or listed, no line reads as a yes unless the number stays in its rate center.
   claim every shown in result {
     if shown.starts_with("YES") { before.is_allowed_on(heard) }
@@ -221,11 +226,14 @@ spec fn Desk.has_settled(self, before: Desk, name: Text, reply: [Text]) -> Bool 
   }
 }
 
-// Up to nine of the first matches are offered, each shown beside the number that chooses it.
+// Up to nine of the first matches are offered.
 spec fn Desk.is_offering(self, matches: [Text], reply: [Text]) -> Bool {
-  @offered == matches[..min(matches.size, 9)]
-    and reply.size >= @offered.size
-    and every at, name in @offered { reply[at] == "  {at + 1}. {name}" }
+  @offered == matches[..min(matches.size, 9)] and shows_list(reply, @offered)
+}
+
+// Each name is shown beside the number that chooses it.
+spec fn shows_list(reply: [Text], offered: [Text]) -> Bool {
+  reply.size >= offered.size and every at, name in offered { reply[at] == "  {at + 1}. {name}" }
 }
 
 fn Desk.hear_number(edit self, typed: Str) -> List<Text> {

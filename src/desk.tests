@@ -199,3 +199,51 @@ test "one Tab never changes what Enter does" (endings: List<Strokes>, strokes: S
   var after_tab = copy desk
   expect after_tab.hear(desk.line_after_tab(typed)) == desk.hear(typed)
 }
+
+type Digit = Int where 0 <= it <= 4
+type Action = search(Search) | choose(Digit) | drop_request
+
+// What these find among the names below: several, a lone match to confirm, one to take, or nothing.
+table Search | typed: Str {
+  zones      | "zone"
+  carriers   | "acme"
+  scattered  | "zn3"
+  whole      | "Zone 2"
+  slip       | "3x"
+  blank      | ""
+}
+
+// The names in a reply's numbered list, as the agent reads them.
+fn listed_in(reply: [Text]) -> List<Text> {
+  reply.filter_map(line => copy (try line.cut_text(". ").1))
+}
+
+test "digits mean the list that was last shown" (actions: List<Action>) {
+  var desk = new_desk("name,prefixes\nZone 3,\nZone 1,\nZone 2,\n", ""), shown = List<Text>()
+  for action in actions {
+    if desk.question() is :number | :port_date {
+      desk.cancel()
+      _ = desk.hear("503-555-0142")
+    }
+
+    asked = desk.question()
+    match action {
+      :search(search) => {
+        listed = listed_in(desk.hear(search.typed))
+        if not listed.is_empty() { shown = listed }
+      }
+      :choose(digit) => {
+        reply = desk.hear("{digit}")
+        if shown.get(digit - 1) is some(name) {
+          expect reply == ["  {name}"]
+        } else if not shown.is_empty() {
+          expect reply == ["  The list has no number {digit}."]
+        }
+      }
+      :drop_request => desk.cancel()
+    }
+
+    if desk.question() != asked { shown = [] }
+    expect desk.prompt().contains("a number from the list") == not shown.is_empty()
+  }
+}
