@@ -13,8 +13,6 @@
 - **Should a script stop at its first mistake?** The question is repeated, as it is for a person. So after
   an unlisted destination, the next request's destination and date can answer for this request's
   number, and the run still exits with 0.
-- **Should a list outlast a search that finds nothing?** It's dropped, though it's still on the screen.
-  So after the slip `3x`, a `3` is a search, and takes Level 3 if that's its lone match.
 - **Are names that only look alike the same name?** Those that differ in their inner spaces, an invisible
   character or the kind of apostrophe are different centers. A consolidation of one doesn't apply to
   the other, and the files aren't refused.
@@ -33,6 +31,7 @@
 5. The chain that I'm shown is the one that was followed, and each step of it is in the reference file.
 6. If I type a partial name that matches several, the desk asks me which, and doesn't guess.
 7. If I type a name with a comma, the desk asks before taking any name that doesn't begin with it.
+8. Until I choose a name, get another list or drop the request, digits mean the list that I was last shown.
 
 ## Other rules
 
@@ -45,10 +44,12 @@
 - If a comma is typed, a lone match is taken if it begins with what's typed, ignoring case and accents.
   With no comma, it's taken if it contains what's typed in one piece, or if each typed word begins a
   different word of it. Otherwise it's offered as a list of one. This goes for carriers too.
-- A list shows the nine best matches, and how many more there are. While it's showing, digits choose
-  from it, and anything else is a new search.
+- A list shows the nine best matches, and how many more there are. While it's in force, the prompt says
+  so, the digits 0 to 9 choose from it, and anything else is a new search. A search that finds nothing
+  leaves it in force.
 - Tab fills in a name only if Enter would take it. Otherwise it lists the matches, and further Tabs
-  step through them. It leaves a number from the list as it is.
+  step through them. It leaves a number from the list as it is. Its own list has no numbers, and doesn't
+  replace the one that's in force.
 - Numbers are North American: ten digits, perhaps after 1 or +1. Neither the area code nor the
   exchange begins with 0 or 1.
 - The port date is typed as YYYY-MM-DD. It has no default, and may be in the past.

@@ -212,7 +212,7 @@ spec fn Desk.follows_name(self, before: Desk, typed: Str, reply: [Text]) -> Bool
   match names.interpret(typed) {
     :certain(name) => @has_settled(before, name, reply)
     :one_of(matches) => @stage == before.stage and @is_offering(matches, reply)
-    :unknown => @stage == before.stage and @offered.is_empty()
+    :unknown => @stage == before.stage and @offered == before.offered
   }
 }
 
@@ -266,9 +266,9 @@ fn Desk.hear_name(edit self, typed: Str) -> List<Text> {
     @names().interpret(typed)
   }
 
-  @offered = []
   match meaning {
     :certain(name) => {
+      @offered = []
       @stage = @stage.with_name(name)
       ["  {name}"]
     }

@@ -104,12 +104,20 @@ test "a number that's not in the list chooses nothing, even if a name has it" {
   expect desk.hear("1") == ["  Birch Hill"]
 }
 
-test "a list is forgotten at the next search or question" {
+test "a list is forgotten at the next question, and then digits are a search" {
   var desk = new_desk()
   _ = desk.talk(["503-555-0142", "acme", "1"])
   expect desk.hear("1") == [`  Nothing matches "1".`]
-  _ = desk.talk(["birch", "oak"])
   expect desk.hear("7") == ["  Zone 7"]
+}
+
+test "a list outlasts a search that finds nothing, but not one that brings another" {
+  var desk = new_desk()
+  _ = desk.talk(["503-555-0142", "wire", "birch", "oak"])
+  expect desk.hear("7") == ["  The list has no number 7."]
+  expect desk.hear("zn") == ["  1. Zone 7"]
+  expect desk.hear("2") == ["  The list has no number 2."]
+  expect desk.hear("1") == ["  Zone 7"]
 }
 
 // Its rate centers are Zone 10, Zone 11 and so on, and none lists a prefix.
