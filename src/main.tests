@@ -393,3 +393,40 @@ test "Ctrl-C drops the request and its list, and each question has its own histo
     press(process, "\u{1b}[A", "Losing carrier: acme")
   })
 }
+
+// The lines of one request, which passes through every question, with and without a list.
+const long_request: List<Text> = [
+  "212-555-0100", "birch", "1", "acme", "1", "hill", "1", "2024-07-15",
+]
+
+// A mistake that can be made once this many of those lines are typed, the question, and the reply.
+fn each_mistake() -> (Size, Text, Text, Text) {
+  (done, label) = each((1, "Number's rate center"), (3, "Losing carrier"), (5, "Destination"))
+  choosing = "{label} (a number from the list, or a name):"
+  each(
+    (0, "Number:", "503-555-014", `  "503-555-014" isn't a number such as 503-555-0142.`),
+    (done, "{label}:", "oak", `  Nothing matches "oak".`),
+    (done + 1, choosing, "oak", `  Nothing matches "oak".`),
+    (done + 1, choosing, "3", "  The list has no number 3."),
+    (7, "Port date:", "2027-02-30", `  "2027-02-30" isn't a date such as 2027-01-31.`),
+  )
+}
+
+fn entered(lines: [Text], enter: Str) -> Text { lines.map(line => "{line}{enter}").join("") }
+
+test "at a terminal, a mistake repeats the question, and the request goes on" with scenarios {
+  with_desk(() => {
+    (done, question, typed, reply) = each_mistake()
+
+    // A dumb terminal has no line editor.
+    process = start_command("TERM={each("xterm", "dumb")} ref", has_terminal: true)
+    press(process, "", "Number:")
+    press(process, entered(long_request[..done], "\r"), question)
+    press(process, "{typed}\r", "{reply}\n{question}")
+    press(process, "\r{typed}\r", "{reply}\n{question}")
+    press(process, entered(long_request[done..], "\r"), "applies)\n\nNumber:")
+    expect screen(process).contains("Move 212-555-0100 to Birch Hill, leaving Acme Wireless?\nYES")
+    process.close_input()
+    expect process.wait_for_exit(1s) == 0
+  })
+}
