@@ -125,6 +125,152 @@ test "text with a comma is taken only for a name that it begins" with scenarios 
   })
 }
 
+test "the next request's lines never answer for one whose destination isn't listed" with scenarios {
+  with_lookalikes(() => {
+    input = """
+      206-555-0100
+      Harbor Fiber
+      Cedar Valley, OR
+      2027-01-07
+      541-555-0142
+      Harbor Fiber
+      Nowhere, OR
+      2027-01-07
+      206-555-0100
+      Harbor Fiber
+      Cedar Valley, OR
+      2027-01-07
+      """
+    expect run_command("ref", input: input) == CommandResult {
+      exit_code: 1,
+      stderr: "porting-desk: stopped at a mistake on line 7\n",
+      stdout: """
+        Number:
+          206-555-0100 is in Elk Harbor, WA
+        Losing carrier:
+          Harbor Fiber
+        Destination:
+          Cedar Valley, OR
+        Port date:
+        Move 206-555-0100 to Cedar Valley, OR, leaving Harbor Fiber?
+        NO: on 2027-01-07 the number is in Elk Harbor, WA, but the destination is in Cedar Valley, OR.
+          Number's rate center: Elk Harbor, WA (no consolidation applies)
+          Destination: Cedar Valley, OR (no consolidation applies)
+
+        Number:
+          541-555-0142 is in Alder Creek, OR
+        Losing carrier:
+          Harbor Fiber
+        Destination:
+          Nothing matches "Nowhere, OR".
+
+        """,
+    }
+  })
+}
+
+test "a date that's given to a list ends a script" with scenarios {
+  with_lookalikes(() => {
+    input = "503-555-0142\nHarbor Fiber\nSalem, OR\n2027-01-07\n"
+    expect run_command("ref", input: input) == CommandResult {
+      exit_code: 1,
+      stderr: "porting-desk: stopped at a mistake on line 4\n",
+      stdout: """
+        Number:
+          503-555-0142 is in West Salem, OR
+        Losing carrier:
+          Harbor Fiber
+        Destination:
+          1. West Salem, OR
+        Destination (a number from the list, or a name):
+          Nothing matches "2027-01-07".
+
+        """,
+    }
+  })
+}
+
+test "a bad date ends a script, and blank lines count toward its line number" with scenarios {
+  with_lookalikes(() => {
+    input = "\n541-555-0142\nHarbor Fiber\n\nDale Junction, OR\n2027-02-30\n2027-01-07\n"
+    expect run_command("ref", input: input) == CommandResult {
+      exit_code: 1,
+      stderr: "porting-desk: stopped at a mistake on line 6\n",
+      stdout: """
+        Number:
+        Number:
+          541-555-0142 is in Alder Creek, OR
+        Losing carrier:
+          Harbor Fiber
+        Destination:
+        Destination:
+          Dale Junction, OR
+        Port date:
+          "2027-02-30" isn't a date such as 2027-01-31.
+
+        """,
+    }
+  })
+}
+
+test "a bad number ends a script, and earlier answers stay printed" with scenarios {
+  with_lookalikes(() => {
+    input = """
+      541-555-0142
+      Harbor Fiber
+      Dale Junction, OR
+      2027-01-07
+      541-555-014
+      458-555-0142
+      Harbor Fiber
+      Dale Junction, OR
+      2027-01-07
+      """
+    expect run_command("ref", input: input) == CommandResult {
+      exit_code: 1,
+      stderr: "porting-desk: stopped at a mistake on line 5\n",
+      stdout: """
+        Number:
+          541-555-0142 is in Alder Creek, OR
+        Losing carrier:
+          Harbor Fiber
+        Destination:
+          Dale Junction, OR
+        Port date:
+        Move 541-555-0142 to Dale Junction, OR, leaving Harbor Fiber?
+        YES: on 2027-01-07 both are in Cedar Valley, OR.
+          Number's rate center: Alder Creek, OR
+            absorbed into Cedar Valley, OR on 2019-03-01
+          Destination: Dale Junction, OR
+            absorbed into Cedar Valley, OR on 2021-01-01
+
+        Number:
+          "541-555-014" isn't a number such as 503-555-0142.
+
+        """,
+    }
+  })
+}
+
+test "digits that the list doesn't have end a script" with scenarios {
+  with_lookalikes(() => {
+    input = "971-555-0142\nSalem, OR\n2\n1\nHarbor Fiber\nWest Salem, OR\n2027-01-07\n"
+    expect run_command("ref", input: input) == CommandResult {
+      exit_code: 1,
+      stderr: "porting-desk: stopped at a mistake on line 3\n",
+      stdout: """
+        Number:
+          No rate center lists the prefix 971-555.
+        Number's rate center:
+          1. West Salem, OR
+        Number's rate center (a number from the list, or a name):
+          The list has no number 2.
+
+        """,
+    }
+  })
+}
+
 data Request { origin: Center, has_listed_prefix: Bool, destination: Center, day: Day }
 type Requests = List<Request> where 1 <= it.size <= 4
 
