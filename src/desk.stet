@@ -76,43 +76,54 @@ pub fn Desk.prompt(self) -> Text {
   "{@question().label}{hint}: "
 }
 
-// Takes a line that the agent typed, and returns the lines to print.
-pub fn Desk.hear(edit self, line: Str) -> List<Text> {
+// The lines to print, and whether they turn down what was typed.
+pub data Reply { lines: List<Text>, is_mistake: Bool = false }
+
+fn Reply.of_mistake(problem: Str) -> Reply { Reply { lines: ["  {problem}"], is_mistake: true } }
+
+// Takes a line that the agent typed.
+pub fn Desk.hear(edit self, line: Str) -> Reply {
   spec before = old self
   spec heard = unicode.trim(line)
   claim identical(@reference, before.reference)
   claim if heard.is_empty() {
-    identical(self, before) and result.is_empty()
+    identical(self, before) and result.lines.is_empty()
   } else {
     match before.stage {
-      :number => @follows_number(heard, result)
-      :origin(_) | :carrier(_, _) | :destination(_, _, _) => @follows_name(before, heard, result)
-      :port_date(_, _, _, _) => @follows_date(before, heard, result)
+      :number => @follows_number(heard, result.lines)
+      :origin(_) | :carrier(_, _) | :destination(_, _, _) =>
+        @follows_name(before, heard, result.lines)
+      :port_date(_, _, _, _) => @follows_date(before, heard, result.lines)
     }
   }
 
+  // Every mistake is reported as one, and nothing else is. It leaves the request as it was.
+  claim result.is_mistake == before.is_mistake(heard)
+  claim if result.is_mistake { identical(self, before) }
+
   // While a question is open, its list stays in force unless the reply shows another.
   claim if @stage == before.stage and @offered != before.offered {
-    not @offered.is_empty() and shows_list(result, @offered)
+    not @offered.is_empty() and shows_list(result.lines, @offered)
   }
 
   // Whatever is typed or listed, no line reads as a yes unless the number stays in its rate center.
-  claim every shown in result {
+  claim every shown in result.lines {
     if shown.starts_with("YES") { before.is_allowed_on(heard) }
   }
 
   typed = unicode.trim(line)
-  if typed.is_empty() { return [] }
+  if typed.is_empty() { return Reply { lines: [] } }
   stage = copy @stage
   match stage {
     :number => @hear_number(typed)
     :origin(_) | :carrier(_, _) | :destination(_, _, _) => @hear_name(typed)
     :port_date(number, origin, carrier, destination) => {
-      port_date =
-        Date.read(typed) else return ["  {quoted(typed)} isn't a date such as 2027-01-31."]
+      port_date = Date.read(typed)
+        else return Reply.of_mistake("{quoted(typed)} isn't a date such as 2027-01-31.")
       decision = moves.decide(@reference.consolidations, origin, destination, port_date)
       @stage = :number
-      ["Move {number} to {destination}, leaving {carrier}?"] + decision.lines() + [""]
+      heading = "Move {number} to {destination}, leaving {carrier}?"
+      Reply { lines: [heading] + decision.lines() + [""] }
     }
   }
 }
@@ -165,6 +176,18 @@ spec fn Desk.is_allowed_on(self, typed: Str) -> Bool {
   @stage is :port_date(_, origin, _, destination)
     and Date.parse(typed) is some(date)
     and known.final_center(origin, date) == known.final_center(destination, date)
+}
+
+// It isn't the number or the date that's asked for, or isn't in the list, or matches no name.
+spec fn Desk.is_mistake(self, typed: Str) -> Bool {
+  not typed.is_empty() and match @stage {
+    :number => Number.parse(typed) is none
+    :port_date(_, _, _, _) => Date.parse(typed) is none
+    _ if not @offered.is_empty() and every byte in typed.bytes { '0' <= byte <= '9' } =>
+      not (parsed_int(typed) is some(choice) and 1 <= choice <= @offered.size)
+    :carrier(_, _) => @reference.carriers.interpret(typed) is :unknown
+    :origin(_) | :destination(_, _, _) => @reference.centers.interpret(typed) is :unknown
+  }
 }
 
 // The number's rate center is the one that lists its prefix, and is only asked for if none does.
@@ -236,32 +259,32 @@ spec fn shows_list(reply: [Text], offered: [Text]) -> Bool {
   reply.size >= offered.size and every at, name in offered { reply[at] == "  {at + 1}. {name}" }
 }
 
-fn Desk.hear_number(edit self, typed: Str) -> List<Text> {
+fn Desk.hear_number(edit self, typed: Str) -> Reply {
   proved require @stage is :number
   claim identical(@reference, old @reference)
-  claim @follows_number(typed, result)
-  claim are_indented(result)
+  claim @follows_number(typed, result.lines)
+  claim are_indented(result.lines)
 
-  number =
-    Number.parse(typed) else return ["  {quoted(typed)} isn't a number such as 503-555-0142."]
+  number = Number.parse(typed)
+    else return Reply.of_mistake("{quoted(typed)} isn't a number such as 503-555-0142.")
   if @reference.center_of(number) is some(origin) {
     @stage = :carrier(number, origin)
-    ["  {number} is in {origin}"]
+    Reply { lines: ["  {number} is in {origin}"] }
   } else {
     @stage = :origin(number)
-    ["  No rate center lists the prefix {number.prefix}."]
+    Reply { lines: ["  No rate center lists the prefix {number.prefix}."] }
   }
 }
 
-fn Desk.hear_name(edit self, typed: Str) -> List<Text> {
+fn Desk.hear_name(edit self, typed: Str) -> Reply {
   proved require @stage is :origin(_) | :carrier(_, _) | :destination(_, _, _)
   proved require not typed.is_empty()
   claim identical(@reference, old @reference)
-  claim @follows_name(old self, typed, result)
-  claim are_indented(result)
+  claim @follows_name(old self, typed, result.lines)
+  claim are_indented(result.lines)
 
   meaning: names.Meaning = if @is_choice(typed) {
-    :certain(@chosen(typed) else return ["  The list has no number {typed}."])
+    :certain(@chosen(typed) else return Reply.of_mistake("The list has no number {typed}."))
   } else {
     @names().interpret(typed)
   }
@@ -270,10 +293,10 @@ fn Desk.hear_name(edit self, typed: Str) -> List<Text> {
     :certain(name) => {
       @offered = []
       @stage = @stage.with_name(name)
-      ["  {name}"]
+      Reply { lines: ["  {name}"] }
     }
-    :one_of(matches) => @offer(matches)
-    :unknown => ["  Nothing matches {quoted(typed)}."]
+    :one_of(matches) => Reply { lines: @offer(matches) }
+    :unknown => Reply.of_mistake("Nothing matches {quoted(typed)}.")
   }
 }
 

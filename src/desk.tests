@@ -24,7 +24,7 @@ fn Desk.talk(edit self, lines: [Str]) -> Text {
   var seen = ""
   for line in lines {
     seen.add("{@prompt()}{line}\n")
-    for reply in @hear(line) { seen.add("{reply}\n") }
+    for reply in @hear(line).lines { seen.add("{reply}\n") }
   }
 
   seen + @prompt().trim()
@@ -81,18 +81,18 @@ test "otherwise the agent names it, and chooses when there are several matches" 
 test "a move to a town that isn't listed gets no yes on account of its namesake" {
   var desk = new_desk("name,prefixes\n\"Elk Harbor, WA\",206-555\n", "")
   _ = desk.talk(["206-555-0142", "wire"])
-  expect desk.hear("Elk Harbor, OR") == ["  1. Elk Harbor, WA"]
-  expect desk.hear("2027-01-07") == [`  Nothing matches "2027-01-07".`]
+  expect desk.hear("Elk Harbor, OR").lines == ["  1. Elk Harbor, WA"]
+  expect desk.hear("2027-01-07").lines == [`  Nothing matches "2027-01-07".`]
 }
 
 test "a mistake or a blank line leaves the question open" {
   var desk = new_desk()
-  expect desk.hear("555\u{1b}") == ["  \"555\u{fffd}\" isn't a number such as 503-555-0142."]
-  expect desk.hear(" ").is_empty() and desk.question() == :number
+  expect desk.hear("555\u{1b}").lines == ["  \"555\u{fffd}\" isn't a number such as 503-555-0142."]
+  expect desk.hear(" ").lines.is_empty() and desk.question() == :number
   _ = desk.hear("503-555-0142")
-  expect desk.hear("birch") == [`  Nothing matches "birch".`] and desk.question() == :carrier
+  expect desk.hear("birch").lines == [`  Nothing matches "birch".`] and desk.question() == :carrier
   _ = desk.talk(["wire", "ash"])
-  expect desk.hear("2027-02-29") == [`  "2027-02-29" isn't a date such as 2027-01-31.`]
+  expect desk.hear("2027-02-29").lines == [`  "2027-02-29" isn't a date such as 2027-01-31.`]
   expect desk.question() == :port_date
 }
 
@@ -100,24 +100,24 @@ test "a number that's not in the list chooses nothing, even if a name has it" {
   var desk = new_desk()
   _ = desk.talk(["503-555-0142", "wire", "birch"])
   choice = each("0", "3", "7", "99999999999999999999")
-  expect desk.hear(choice) == ["  The list has no number {choice}."]
-  expect desk.hear("1") == ["  Birch Hill"]
+  expect desk.hear(choice).lines == ["  The list has no number {choice}."]
+  expect desk.hear("1").lines == ["  Birch Hill"]
 }
 
 test "a list is forgotten at the next question, and then digits are a search" {
   var desk = new_desk()
   _ = desk.talk(["503-555-0142", "acme", "1"])
-  expect desk.hear("1") == [`  Nothing matches "1".`]
-  expect desk.hear("7") == ["  Zone 7"]
+  expect desk.hear("1").lines == [`  Nothing matches "1".`]
+  expect desk.hear("7").lines == ["  Zone 7"]
 }
 
 test "a list outlasts a search that finds nothing, but not one that brings another" {
   var desk = new_desk()
   _ = desk.talk(["503-555-0142", "wire", "birch", "oak"])
-  expect desk.hear("7") == ["  The list has no number 7."]
-  expect desk.hear("zn") == ["  1. Zone 7"]
-  expect desk.hear("2") == ["  The list has no number 2."]
-  expect desk.hear("1") == ["  Zone 7"]
+  expect desk.hear("7").lines == ["  The list has no number 7."]
+  expect desk.hear("zn").lines == ["  1. Zone 7"]
+  expect desk.hear("2").lines == ["  The list has no number 2."]
+  expect desk.hear("1").lines == ["  Zone 7"]
 }
 
 // Its rate centers are Zone 10, Zone 11 and so on, and none lists a prefix.
@@ -134,10 +134,12 @@ test "each number in a list chooses the name beside it, and the answer is about 
   origin = "Zone {9 + from}"
   destination = "Zone {9 + to}"
   _ = desk.hear("503-555-0142")
-  expect desk.hear("zone").has("  {from}. {origin}") and desk.hear("{from}") == ["  {origin}"]
+  expect desk.hear("zone").lines.has("  {from}. {origin}")
+    and desk.hear("{from}").lines == ["  {origin}"]
   _ = desk.hear("wire")
-  expect desk.hear("zone").has("  {to}. {destination}") and desk.hear("{to}") == ["  {destination}"]
-  expect desk.hear("2027-01-07")[1]
+  expect desk.hear("zone").lines.has("  {to}. {destination}")
+    and desk.hear("{to}").lines == ["  {destination}"]
+  expect desk.hear("2027-01-07").lines[1]
     == if from == to {
       "YES: on 2027-01-07 both are in {origin}."
     } else {
@@ -149,16 +151,16 @@ test "a list that just fits is shown whole, and one more name is counted" {
   count = each(9, 10)
   var desk = desk_with_zones(count)
   _ = desk.hear("503-555-0142")
-  expect desk.hear("zone").last()
+  expect desk.hear("zone").lines.last()
     == if count == 9 { "  9. Zone 18" } else { "  And 1 more. Type more of the name to see them." }
 }
 
 test "a long list is cut short, and says so" {
   var desk = desk_with_zones(12)
   _ = desk.hear("503-555-0142")
-  expect desk.hear("zone")[8..]
+  expect desk.hear("zone").lines[8..]
     == ["  9. Zone 18", "  And 3 more. Type more of the name to see them."]
-  expect desk.hear("10") == ["  The list has no number 10."]
+  expect desk.hear("10").lines == ["  The list has no number 10."]
 }
 
 test "a number or a date is never completed with a name" {
@@ -173,7 +175,7 @@ test "a number or a date is never completed with a name" {
 test "whatever is typed at any question, the reply is safe to print" (typed: Text) {
   var desk = new_desk()
   _ = desk.talk(["212-555-0100", "ash", "wire", "birch", "1"][..each(0..=5)])
-  expect desk.hear(typed).all(line => printf.replace_control_chars(line) == line)
+  expect desk.hear(typed).lines.all(line => printf.replace_control_chars(line) == line)
 }
 
 // Generated names are short and have few characters, so that one often begins or matches another.
@@ -237,11 +239,11 @@ test "digits mean the list that was last shown" (actions: List<Action>) {
     asked = desk.question()
     match action {
       :search(search) => {
-        listed = listed_in(desk.hear(search.typed))
+        listed = listed_in(desk.hear(search.typed).lines)
         if not listed.is_empty() { shown = listed }
       }
       :choose(digit) => {
-        reply = desk.hear("{digit}")
+        reply = desk.hear("{digit}").lines
         if shown.get(digit - 1) is some(name) {
           expect reply == ["  {name}"]
         } else if not shown.is_empty() {

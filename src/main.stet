@@ -8,7 +8,7 @@ import system
 import terminal
 import extra/prompt
 import extra/term_ui
-import ./desk { Desk, Question }
+import ./desk { Desk, Question, Reply }
 import ./reference { BadFile, File, Reference }
 
 // Says whether a phone number may move to another rate center on a given date.
@@ -30,18 +30,21 @@ fn read_file(folder: Path, file: File) -> Text { io.read_text("{folder}/{file.fi
 
 spec fn printed_form(lines: [Text]) -> [u8] { lines.flat_map(line => "{line}\n".bytes) }
 
-fn reply(edit desk: Desk, typed: Str) {
+// Prints the desk's reply to a line, and returns whether that line was a mistake.
+fn reply(edit desk: Desk, typed: Str) -> Bool {
   // Every line of the desk's reply is printed, in order, and nothing else is.
-  claim any Desk.hear(_, heard) returned lines {
-    heard == typed and io.printed() == printed_form(lines)
+  claim any Desk.hear(_, heard) returned said {
+    heard == typed and io.printed() == printed_form(said.lines)
   }
 
-  reply_lines = desk.hear(typed)
-  for at, line in reply_lines {
-    invariant io.printed() == printed_form(reply_lines[..at])
+  Reply { lines, is_mistake } = desk.hear(typed)
+  for at, line in lines {
+    invariant io.printed() == printed_form(lines[..at])
 
     Console.print(line)
   }
+
+  is_mistake
 }
 
 // Asks each question in a line editor, until the agent presses Ctrl-D.
@@ -58,7 +61,7 @@ fn serve_terminal(edit desk: Desk) {
     match answer {
       :text(typed) => {
         if not typed.is_blank() and history.last() != typed { history.push(typed) }
-        reply(edit desk, typed)
+        _ = reply(edit desk, typed)
       }
       :interrupted => {
         desk.cancel()
@@ -75,11 +78,17 @@ fn serve_lines(edit desk: Desk) {
   loop {
     Console.print(desk.prompt().trim_end())
     typed = input.read_line() else return
-    reply(edit desk, typed.utf8_lossy())
+    _ = reply(edit desk, typed.utf8_lossy())
   }
 }
 
+// A script can't see that a question is repeated, so its later lines would answer the wrong ones.
+fn is_script() -> Bool { not Terminal.is_terminal(:input) }
+
 fn serve(edit desk: Desk) {
+  if is_script() { return serve_lines(edit desk) }
+
+  // A person is still typing if the editor can't be drawn, as at a dumb terminal.
   serve_terminal(edit desk) catch terminal.NoTerminal(_) { serve_lines(edit desk) }
 }
 
@@ -88,7 +97,16 @@ fn report_error(exit_code: u8, message: Str) -> u8 {
   io.report(exit_code, "porting-desk: {system.unquoted_line(message)}")
 }
 
+spec fn has_heard_no_mistake() -> Bool {
+  every Desk.hear(_, _) returned said { not said.is_mistake }
+}
+
 fn main() -> u8 {
+  // After a script's mistake, nothing more is asked or answered, and it doesn't exit with 0.
+  claim before Desk.prompt(_) { is_script returned false or has_heard_no_mistake() }
+  claim before Desk.hear(_, _) { is_script returned false or has_heard_no_mistake() }
+  claim if result == 0 { is_script returned false or has_heard_no_mistake() }
+
   options = cli.read<Options>("porting-desk") catch e { return cli.report(e) }
   var desk = Desk(load(options.folder.path())) catch e {
     return match e {

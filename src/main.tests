@@ -576,3 +576,28 @@ test "at a terminal, a mistake repeats the question, and the request goes on" wi
     expect process.wait_for_exit(1s) == 0
   })
 }
+
+type Few = Int where 0 <= it <= 2
+
+test "a script ends at its first mistake, wherever it is and whatever follows" (
+  earlier_requests: Few,
+  blank_lines: Few,
+  has_crlf: Bool,
+  next_line: Text,
+) with scenarios {
+  with_desk(() => {
+    (done, question, typed, reply) = each_mistake()
+    enter = (if has_crlf { "\r\n" } else { "\n" }).repeat(1 + blank_lines)
+    good =
+      entered(long_request, enter).repeat(earlier_requests) + entered(long_request[..done], enter)
+    asked = run_command("ref", input: good).stdout
+    expect asked.count("YES") == earlier_requests and asked.ends_with("{question}\n")
+
+    rest = each(entered(long_request[done..], enter), "{next_line}\n", "")
+    expect run_command("ref", input: "{good}{typed}{enter}{rest}") == CommandResult {
+      exit_code: 1,
+      stdout: "{asked}{reply}\n",
+      stderr: "porting-desk: stopped at a mistake on line {good.count("\n") + 1}\n",
+    }
+  })
+}
