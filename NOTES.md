@@ -10,9 +10,6 @@
   refused, even if the two rows are the same.
 - **Can a rate center be absorbed into one that's already gone?** It's accepted. If A goes into B in
   2022, and B went into C in 2020, then A resolves to itself until 2022, and to C from then on.
-- **Should a script stop at its first mistake?** The question is repeated, as it is for a person. So after
-  an unlisted destination, the next request's destination and date can answer for this request's
-  number, and the run still exits with 0.
 - **Are names that only look alike the same name?** Those that differ in their inner spaces, an invisible
   character or the kind of apostrophe are different centers. A consolidation of one doesn't apply to
   the other, and the files aren't refused.
@@ -32,6 +29,7 @@
 6. If I type a partial name that matches several, the desk asks me which, and doesn't guess.
 7. If I type a name with a comma, the desk asks before taking any name that doesn't begin with it.
 8. Until I choose a name, get another list or drop the request, digits mean the list that I was last shown.
+9. If a script's run exits with 0, none of its lines was a mistake, and no answer ever follows a mistake.
 
 ## Other rules
 

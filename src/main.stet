@@ -72,13 +72,21 @@ fn serve_terminal(edit desk: Desk) {
   }
 }
 
+type StoppedAtMistake { line_number: Int }
+
+StoppedAtMistake is Shown {
+  fn text(self) -> LogLine { "stopped at a mistake on line {@line_number}" }
+}
+
 // Prints each question as a line of its own, and reads its answer, until the input ends.
-fn serve_lines(edit desk: Desk) {
-  var input = io.stdin()
+fn serve_lines(edit desk: Desk, stops_at_mistake: Bool) {
+  var input = io.stdin(), line_number = 0
   loop {
     Console.print(desk.prompt().trim_end())
     typed = input.read_line() else return
-    _ = reply(edit desk, typed.utf8_lossy())
+    line_number += 1
+    is_mistake = reply(edit desk, typed.utf8_lossy())
+    if is_mistake and stops_at_mistake { fail StoppedAtMistake { line_number } }
   }
 }
 
@@ -86,10 +94,12 @@ fn serve_lines(edit desk: Desk) {
 fn is_script() -> Bool { not Terminal.is_terminal(:input) }
 
 fn serve(edit desk: Desk) {
-  if is_script() { return serve_lines(edit desk) }
+  if is_script() { return serve_lines(edit desk, stops_at_mistake: true) }
 
   // A person is still typing if the editor can't be drawn, as at a dumb terminal.
-  serve_terminal(edit desk) catch terminal.NoTerminal(_) { serve_lines(edit desk) }
+  serve_terminal(edit desk) catch terminal.NoTerminal(_) {
+    serve_lines(edit desk, stops_at_mistake: false)
+  }
 }
 
 // Prints the message on standard error, with any control characters escaped, and returns the code.
@@ -115,7 +125,10 @@ fn main() -> u8 {
     }
   }
 
-  serve(edit desk) catch e { return report_error(2, "{e}") }
+  serve(edit desk) catch e {
+    return report_error(if e is StoppedAtMistake(_) { 1 } else { 2 }, "{e}")
+  }
+
   if desk.question() != :number {
     return report_error(1, "the input ended partway through a request")
   }

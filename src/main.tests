@@ -356,8 +356,37 @@ test "each question is printed before its answer is read" with scenarios {
   with_desk(() => {
     process = start_command("ref")
     expect becomes_true(1s, () => process.stdout() == "Number:\n")
+    process.type_text("503-555-0142\n")
+    expect becomes_true(1s, () => process.stdout().ends_with("is in Ash\nLosing carrier:\n"))
+  })
+}
+
+test "a line that isn't UTF-8 is a mistake, which ends a script without waiting for more"
+    with scenarios {
+  with_desk(() => {
+    process = start_command("ref")
     process.type_bytes([0xff, '\n'])
-    expect becomes_true(1s, () => process.stdout().ends_with("such as 503-555-0142.\nNumber:\n"))
+    expect process.wait_for_exit(1s) == 1
+    expect process.stdout().ends_with("such as 503-555-0142.\n")
+  })
+}
+
+test "a script that's started from a terminal is still a script" with scenarios {
+  with_desk(() => {
+    process = start_command("ref", piped_input: "oak\n503-555-0142\n".bytes, has_terminal: true)
+    expect process.wait_for_exit(1s) == 1
+    expect screen(process)
+      .trim_end()
+      .ends_with("0142.\nporting-desk: stopped at a mistake on line 1")
+  })
+}
+
+test "a line that isn't UTF-8 repeats the question at a dumb terminal" with scenarios {
+  with_desk(() => {
+    process = start_command("TERM=dumb ref", has_terminal: true)
+    press(process, "", "Number:")
+    process.type_bytes([0xff])
+    press(process, "\r", "such as 503-555-0142.\nNumber:")
     process.close_input()
     expect process.wait_for_exit(1s) == 0
   })
