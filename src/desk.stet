@@ -141,6 +141,9 @@ pub fn Desk.completions(self, line: Str) -> List<Text> {
   // The editor fills in a lone completion, so there's one only for a name that Enter would take.
   claim if result.size == 1 { @names().interpret(heard) == :certain(result[0]) }
 
+  // It also fills in a beginning that several share, so several always include a blank.
+  claim if result.size > 1 { result[result.size - 1].is_empty() }
+
   typed = unicode.trim(line)
   if @is_choice(typed) or @stage is :number | :port_date(_, _, _, _) { return [] }
   matches = @names().matches(typed)

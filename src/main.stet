@@ -55,7 +55,12 @@ fn serve_terminal(edit desk: Desk) {
     edit history = histories.get_or_insert(desk.question(), [])
     var editor = prompt.Input.new(desk.prompt(), history)
     answer = terminal.prompt(screen => with screen_io.ScreenIo = screen {
-      editor.read(typed => term_ui.Completions { start: 0, candidates: desk.completions(typed) })
+      editor.read(typed => {
+        // The editor gets them all, since it would fill in whatever a part of them has in common.
+        claim result.start == 0 and result.candidates == desk.completions(typed)
+
+        term_ui.Completions { start: 0, candidates: desk.completions(typed) }
+      })
     })
 
     match answer {

@@ -23,7 +23,7 @@ fn with_desk(scene: fn()) {
 }
 
 // These files have names that are easily taken for others.
-fn with_lookalikes(scene: fn(), more_centers: Str = "") {
+fn with_lookalikes(more_centers: Str = "", scene: fn()) {
   centers = """
     name,prefixes
     "Alder Creek, OR",541-555
@@ -510,6 +510,17 @@ test "Tab and Enter ask about a name that Enter alone would ask about" with scen
     press(process, "503-555-0142\rwire\r", "Destination:")
     typed = each("sal", "Portland, OR")
     press(process, "{typed}\t\r", "Destination (a number from the list, or a name):")
+  })
+}
+
+test "Tab and Enter take nothing, however many matches begin with a whole name" with scenarios {
+  zones = each(1, 8, 9, 10, 100, 1000)
+  more_centers = "Salem,\n" + List.filled_by(zones, at => "Salem Zone {at + 1},\n").join("")
+  with_lookalikes(more_centers: more_centers, () => {
+    process = start_at_terminal()
+    press(process, "503-555-0142\rharb\r", "Destination:")
+    press(process, "sal\t\r", "Destination (a number from the list, or a name):")
+    expect screen(process).contains("Destination: sal\n  1. Salem\n")
   })
 }
 
