@@ -617,6 +617,27 @@ test "at a terminal, a mistake repeats the question, and the request goes on" wi
   })
 }
 
+test "Ctrl-C drops the request at every question, whatever is on the line" with scenarios {
+  with_desk(() => {
+    process = start_at_terminal()
+    done = each(0..long_request.size)
+    process.type_text(entered(long_request[..done], "\r") + each("", long_request[done]))
+    press(process, "\u{3}", "  Starting again. Ctrl-D quits.\nNumber:")
+    press(process, "503-555-0142\r", "  503-555-0142 is in Ash\nLosing carrier:")
+    press(process, "tele\rcedar\r2024-07-14\r", "applies)\n\nNumber:")
+    expect screen(process).contains("Move 503-555-0142 to Cedar Hill, leaving Acme Telephone?\nNO")
+  })
+}
+
+test "after Ctrl-C at the port date, a number begins a new request" with scenarios {
+  with_lookalikes(() => {
+    process = start_at_terminal()
+    press(process, "503-555-0142\rharb\rjunc\r", "  Dale Junction, OR\nPort date:")
+    press(process, "\u{3}", "Number:")
+    press(process, "206-555-0100\r", "  206-555-0100 is in Elk Harbor, WA\nLosing carrier:")
+  })
+}
+
 type Few = Int where 0 <= it <= 2
 
 test "a script ends at its first mistake, wherever it is and whatever follows" (
