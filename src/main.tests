@@ -125,6 +125,43 @@ test "text with a comma is taken only for a name that it begins" with scenarios 
   })
 }
 
+test "text without a comma is taken from the beginnings of words, or from one piece"
+    with scenarios {
+  with_lookalikes(() => {
+    input = "212-555-0142\nharb\nnew yo zo\n2027-01-07\n503-555-0142\nharb\nsalem\n2027-01-07\n"
+    expect run_command("ref", input: input) == CommandResult {
+      stdout: """
+        Number:
+          212-555-0142 is in New York Zone 12, NY
+        Losing carrier:
+          Harbor Fiber
+        Destination:
+          New York Zone 12, NY
+        Port date:
+        Move 212-555-0142 to New York Zone 12, NY, leaving Harbor Fiber?
+        YES: on 2027-01-07 both are in New York Zone 12, NY.
+          Number's rate center: New York Zone 12, NY (no consolidation applies)
+          Destination: New York Zone 12, NY (no consolidation applies)
+
+        Number:
+          503-555-0142 is in West Salem, OR
+        Losing carrier:
+          Harbor Fiber
+        Destination:
+          West Salem, OR
+        Port date:
+        Move 503-555-0142 to West Salem, OR, leaving Harbor Fiber?
+        YES: on 2027-01-07 both are in West Salem, OR.
+          Number's rate center: West Salem, OR (no consolidation applies)
+          Destination: West Salem, OR (no consolidation applies)
+
+        Number:
+
+        """,
+    }
+  })
+}
+
 test "the next request's lines never answer for one whose destination isn't listed" with scenarios {
   with_lookalikes(() => {
     input = """

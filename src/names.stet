@@ -3,6 +3,8 @@ import text_search
 import unicode
 import extra/fuzzy
 
+part proofs/pairing
+
 // No two names differ only in case, so a name that's typed in full means just one of them.
 pub type Names {
   pub readonly all: List<Text> = [],
@@ -75,9 +77,9 @@ pub fn Names.interpret(self, typed: Str) -> Meaning {
     result == :certain(whole)
   } else {
     match result {
-      :certain(name) => @matches(typed) == [name] and is_clear_match(name, typed)
+      :certain(name) => @matches(typed) == [name] and is_clear(name, typed)
       :one_of(offered) =>
-        offered == @matches(typed) and not (offered.size == 1 and is_clear_match(offered[0], typed))
+        offered == @matches(typed) and not (offered.size == 1 and is_clear(offered[0], typed))
       :unknown => @matches(typed).is_empty()
     }
   }
@@ -101,15 +103,33 @@ spec fn is_no_coincidence(name: Str, typed: Str) -> Bool {
     })
 }
 
+// Text with a comma begins the name. Other text is in it in one piece, or begins its words.
+spec fn is_clear(name: Str, typed: Str) -> Bool {
+  folded = text_search.fold(name)
+  wanted = text_search.fold(typed)
+  if wanted.has(',') {
+    folded.starts_with(wanted)
+  } else {
+    folded.contains(wanted) or begin_own_words(wanted.word_list(), folded.word_list())
+  }
+}
+
+// The typed words can be paired off with different words of the name, so that each begins its own.
+spec fn begin_own_words(typed: [[u8]], own: [[u8]]) -> Bool {
+  decreases typed.size
+
+  typed.is_empty() or any i in 0..typed.size {
+    any j in 0..own.size {
+      own[j].starts_with(typed[i]) and begin_own_words(typed.without(i), own.without(j))
+    }
+  }
+}
+
 // Other matches may be chance, as when the name that was meant is mistyped or isn't listed, so the
 // agent has to confirm one even if it's the only one. "Portland, OR" matches Portland, ME.
 fn is_clear_match(name: Str, typed: Str) -> Bool {
+  claim result == is_clear(name, typed)
   claim if result { is_no_coincidence(name, typed) }
-  claim if text_search.fold(typed).has(',') {
-    result == text_search.fold(name).starts_with(text_search.fold(typed))
-  } else {
-    result or not text_search.fold(name).contains(text_search.fold(typed))
-  }
 
   folded = text_search.fold(name)
   wanted = text_search.fold(typed)
@@ -121,6 +141,7 @@ fn is_clear_match(name: Str, typed: Str) -> Bool {
   // Each typed word has to begin a word of its own, so "newark ne" doesn't mean Newark, NJ.
   name_words = folded.words().list()
   typed_words = wanted.words().list()
+  proof pairing_is_counting(wanted.word_list(), folded.word_list())
   typed_words.all(word => count_starting(word, typed_words) <= count_starting(word, name_words))
 }
 

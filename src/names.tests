@@ -141,6 +141,13 @@ test "of the pieces of a name that have its comma, just those that begin it are 
   }
 }
 
+test "the beginnings of a name's words take it, however many and in either order" (town: Phrase) {
+  listed = spell_phrase(town)
+  beginnings = town.map(word => spell(word[..1]))
+  typed = each(beginnings, beginnings.reversed()).join(" ")
+  expect names_of([listed]).interpret(typed) == :certain(listed)
+}
+
 test "no part of a name counts for two typed words" (town: Phrase, extra: Word) {
   listed = spell_phrase(town)
   expect names_of([listed]).interpret("{listed} {spell(extra)}") is not :certain(_)
