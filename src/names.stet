@@ -141,6 +141,8 @@ fn is_clear_match(name: Str, typed: Str) -> Bool {
   // Each typed word has to begin a word of its own, so "newark ne" doesn't mean Newark, NJ.
   name_words = folded.words().list()
   typed_words = wanted.words().list()
+
+  // That can be done exactly when no typed word begins more of the typed words than of the name's.
   proof pairing_is_counting(wanted.word_list(), folded.word_list())
   typed_words.all(word => count_starting(word, typed_words) <= count_starting(word, name_words))
 }

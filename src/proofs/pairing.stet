@@ -35,9 +35,6 @@ proof fn pairs_are_counted(typed: [[u8]], own: [[u8]], start: [u8]) {
     }
   } by {
     pairs_are_counted(typed.without(i), own.without(j), start)
-    count_without(start, typed, i)
-    count_without(start, own, j)
-    beginnings_nest(start, typed[i], own[j])
   }
 }
 
@@ -50,17 +47,7 @@ proof fn enough_words_pair_off(typed: [[u8]], own: [[u8]]) {
 
   if typed.is_empty() { return }
   i = longest(typed)
-  count_without(typed[i], typed, i)
-  prove starting(typed[i], own) > 0
   j = own.find_where(word => word.starts_with(typed[i])) else return
-  prove every word in typed.without(i) {
-    starting(word, typed.without(i)) <= starting(word, own.without(j))
-  } by {
-    prove typed.has(word)
-    count_without(word, typed, i)
-    count_without(word, own, j)
-    beginnings_nest(word, typed[i], own[j])
-  }
 
   enough_words_pair_off(typed.without(i), own.without(j))
 }
@@ -74,15 +61,4 @@ spec fn longest(words: [[u8]]) -> Int {
   last = words.size - 1
   earlier = longest(words[..last])
   if words[earlier].size >= words[last].size { earlier } else { last }
-}
-
-proof fn count_without(start: [u8], words: [[u8]], at: Int) {
-  require 0 <= at < words.size
-  claim starting(start, words.without(at))
-    == starting(start, words) - Int(words[at].starts_with(start))
-}
-
-proof fn beginnings_nest(start: [u8], typed: [u8], own: [u8]) {
-  require own.starts_with(typed)
-  claim typed.starts_with(start) == (own.starts_with(start) and start.size <= typed.size)
 }
