@@ -2,21 +2,7 @@
 
 ## Open questions about the spec
 
-- **How is a number's rate center known?** The spec has the agent type rate centers, but also answers
-  from just the number, its destination and the date. So both work: a rate center may list its
-  prefixes (area code and exchange), and the agent is asked only for a number whose prefix isn't listed.
-- **Does the losing carrier affect the answer?** The rule doesn't mention it, so it's only shown.
-- **Can a rate center be absorbed twice?** It would have no single final center, so such a file is
-  refused, even if the two rows are the same.
-- **Can a rate center be absorbed into one that's already gone?** It's accepted. If A goes into B in
-  2022, and B went into C in 2020, then A resolves to itself until 2022, and to C from then on.
-- **Are names that only look alike the same name?** Those that differ in their inner spaces, an invisible
-  character or the kind of apostrophe are different centers. A consolidation of one doesn't apply to
-  the other, and the files aren't refused.
-- **Should the desk notice that the files have changed?** It doesn't, so one that's left open answers
-  from the old consolidations, with no warning.
-- **Should an unlikely port date be questioned?** Any real date is taken, so the slip 2207 for 2027
-  applies every consolidation that's been announced.
+There are none.
 
 ## Rules that must always hold
 
@@ -33,9 +19,18 @@
 
 ## Other rules
 
+- A rate center may list its prefixes (area code and exchange). The agent is asked for a number's rate
+  center only if its prefix isn't listed.
+- The losing carrier is only shown, and doesn't affect the answer.
 - A consolidation dated on the port date itself is applied.
+- A file in which a rate center is absorbed twice is refused, even if the two rows are the same.
+- A rate center can be absorbed into one that's already gone. If A goes into B in 2022, and B went into
+  C in 2020, then A resolves to itself until 2022, and to C from then on.
 - A cycle is refused whatever its dates. A rate center absorbed into itself is a cycle.
 - A name that's typed in full, in any case, is taken even if it's part of another name.
+- Names that only look alike are different centers, such as those that differ in their inner spaces, an
+  invisible character or the kind of apostrophe. A consolidation of one doesn't apply to the other, and
+  the files aren't refused.
 - A search ignores case and accents, and reads a ligature or a curly apostrophe as its plain form, so
   `coeur` finds Cœur and `o'fallon` finds O’Fallon. To count as typed in full, a name has to have
   its accents.
@@ -50,9 +45,12 @@
   replace the one that's in force.
 - Numbers are North American: ten digits, perhaps after 1 or +1. Neither the area code nor the
   exchange begins with 0 or 1.
-- The port date is typed as YYYY-MM-DD. It has no default, and may be in the past.
+- The port date is typed as YYYY-MM-DD. It has no default. Any real date is taken without question,
+  whether it's in the past or as far off as 2207.
 - A blank line repeats the question.
-- The files are read once, at the start, and a link among them can't lead out of their folder.
+- The files are read once, at the start. A desk that's left open doesn't notice that they've changed,
+  and gives no warning.
+- A link among the files can't lead out of their folder.
 - A file is also refused for a missing or repeated column, a bad date or prefix, a prefix that's listed
   twice, a blank or repeated name, a control character in a name, or a consolidation of an unlisted
   center. There has to be at least one rate center and one carrier.
