@@ -2,7 +2,8 @@
 
 ## Open questions about the spec
 
-There are none.
+- **Is a full-width digit, such as `３`, a digit?** Only 0 to 9 are, as in a number or a date. So while a
+  list is in force, `３` is a search, which reads it as 3 and can take Level 3.
 
 ## Rules that must always hold
 
