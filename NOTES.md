@@ -2,8 +2,8 @@
 
 ## Open questions about the spec
 
-- **Is a full-width digit, such as `３`, a digit?** Only 0 to 9 are, as in a number or a date. So while a
-  list is in force, `３` is a search, which reads it as 3 and can take Level 3.
+- **Should an order's name be kept from running as a spreadsheet's formula?** It's printed as it was
+  written, as the ticket says, so a spreadsheet that opens the results may run one that begins with `=`.
 
 ## Rules that must always hold
 
@@ -17,6 +17,10 @@
 7. If I type a name with a comma, the desk asks before taking any name that doesn't begin with it.
 8. Until I choose a name, get another list or drop the request, digits mean the list that I was last shown.
 9. If a script's run exits with 0, none of its lines was a mistake, and no answer ever follows a mistake.
+10. An order is YES only if every number in every one of its rows may move.
+11. Each number of a good row is in exactly one of that row's results, and a YES or NO, with its chains,
+    is what the prompt would give that number.
+12. A move is allowed on its `allowed_from` date, and on no earlier one.
 
 ## Other rules
 
@@ -46,6 +50,8 @@
   replace the one that's in force.
 - Numbers are North American: ten digits, perhaps after 1 or +1. Neither the area code nor the
   exchange begins with 0 or 1.
+- Only 0 to 9 are digits, in a number, a range, a date or a choice from a list. So while a list is in
+  force, a full-width `３` is a search, which reads it as 3 and can take Level 3.
 - The port date is typed as YYYY-MM-DD. It has no default. Any real date is taken without question,
   whether it's in the past or as far off as 2207.
 - A blank line repeats the question.
@@ -56,3 +62,11 @@
   twice, a blank or repeated name, a control character in a name, or a consolidation of an unlisted
   center. There has to be at least one rate center and one carrier.
 - History lasts for one run, and nothing is written to disk.
+- In an orders file, a range's `to` may be in any case, and needs no spaces around it. A short second end
+  is exactly four digits, with no punctuation.
+- Orders are told apart as names are, so accents and inner spaces count. A cell is trimmed first, so a tab
+  at the end of an order isn't a problem. A line separator or a mark that changes the direction of text
+  counts as a control character, as it does in a name.
+- A row whose `numbers` is bad has no numbers, so it makes no other row a duplicate.
+- A bad `rate_center` is a problem even if every prefix of its row is listed.
+- An orders file that has its columns and no rows gives just the first line, and exits with 0.
