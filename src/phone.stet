@@ -1,24 +1,33 @@
 // North American phone numbers, and the prefixes that tie them to rate centers.
 
-// An area code and an exchange, as six digits.
-pub type Prefix { digits: Text } where is_prefix(digits)
-
-pub type Number { pub readonly prefix: Prefix, line: Text }
-
 // Neither an area code nor an exchange begins with 0 or 1.
-fn is_prefix(digits: Str) -> Bool {
-  digits.size == 6 and digits.is_ascii() and digits[0] >= '2' and digits[3] >= '2'
-}
+pub type PrefixCode = Int where 200 <= it <= 999
+pub type LineNumber = Int where 0 <= it <= 9999
+
+pub data Prefix { area: PrefixCode, exchange: PrefixCode }
+pub data Number { prefix: Prefix, line: LineNumber }
 
 spec fn digits_in(text: [u8]) -> [u8] { text.filter(byte => '0' <= byte <= '9') }
 
+spec fn Prefix.has_digits(self, digits: [u8]) -> Bool {
+  digits.size == 6
+    and value_of_digits(digits[..3], 10) == @area
+    and value_of_digits(digits[3..], 10) == @exchange
+}
+
+spec fn Number.has_digits(self, digits: [u8]) -> Bool {
+  digits.size == 10
+    and @prefix.has_digits(digits[..6])
+    and value_of_digits(digits[6..], 10) == @line
+}
+
 // The text has the prefix's digits, in order, and no others.
-pub spec fn Prefix.is_written_as(self, text: [u8]) -> Bool { digits_in(text) == @digits }
+pub spec fn Prefix.is_written_as(self, text: [u8]) -> Bool { @has_digits(digits_in(text)) }
 
 // The text has the number's digits, in order, and no others but for a 1 in front.
 pub spec fn Number.is_written_as(self, text: [u8]) -> Bool {
-  digits = @prefix.digits.bytes + @line.bytes
-  @line.size == 4 and (digits_in(text) == digits or digits_in(text) == ['1'] + digits)
+  digits = digits_in(text)
+  @has_digits(digits) or (digits.size == 11 and digits[0] == '1' and @has_digits(digits[1..]))
 }
 
 // Returns none if there's anything but digits and the usual punctuation.
@@ -40,8 +49,24 @@ fn digits_of(text: Str) -> Text? {
 pub fn Prefix.parse(text: Str) -> Prefix? {
   claim if result is some(prefix) { prefix.is_written_as(text) }
 
-  digits = try digits_of(text)
-  if is_prefix(digits) { Prefix { digits } } else { none }
+  Prefix.of_digits(try digits_of(text))
+}
+
+fn Prefix.of_digits(digits: [u8]) -> Prefix? {
+  claim if result is some(prefix) { prefix.has_digits(digits) }
+
+  if digits.size != 6 { return none }
+  Prefix {
+    area: try PrefixCode.of(try digits[..3].parse_digits(10)),
+    exchange: try PrefixCode.of(try digits[3..].parse_digits(10)),
+  }
+}
+
+fn parse_line_number(digits: [u8]) -> LineNumber? {
+  claim if result is some(line) { digits.size == 4 and value_of_digits(digits, 10) == line }
+
+  if digits.size != 4 { return none }
+  LineNumber.of(try digits.parse_digits(10))
 }
 
 // Reads ten digits, which may come after 1 or +1.
@@ -56,13 +81,16 @@ pub fn Number.parse(text: Str) -> Number? {
   }
 
   if digits.size != 10 { return none }
-  Number { prefix: try Prefix.parse(digits[..6]), line: digits[6..] }
+  Number {
+    prefix: try Prefix.of_digits(digits.bytes[..6]),
+    line: try parse_line_number(digits.bytes[6..]),
+  }
 }
 
 pub Prefix is Shown {
-  fn text(self) -> Text { "{@digits[..3]}-{@digits[3..]}" }
+  fn text(self) -> Text { "{@area}-{@exchange}" }
 }
 
 pub Number is Shown {
-  fn text(self) -> Text { "{@prefix}-{@line}" }
+  fn text(self) -> Text { "{@prefix}-{@line.zero_pad(4)}" }
 }
