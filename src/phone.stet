@@ -1,4 +1,5 @@
-// North American phone numbers, and the prefixes that tie them to rate centers.
+// North American phone numbers, ranges of them, and the prefixes that tie them to rate centers.
+import unicode
 
 // Neither an area code nor an exchange begins with 0 or 1.
 pub type PrefixCode = Int where 200 <= it <= 999
@@ -93,4 +94,61 @@ pub Prefix is Shown {
 
 pub Number is Shown {
   fn text(self) -> Text { "{@prefix}-{@line.zero_pad(4)}" }
+}
+
+// The ten digits as one integer, which puts numbers in order.
+pub fn Number.value(self) -> Int {
+  @prefix.area * 10_000_000 + @prefix.exchange * 10_000 + @line
+}
+
+// The numbers from `first` to `last`, inclusive.
+pub data Range { first: Number, last: Number }
+  where first.prefix.area == last.prefix.area and first.value() <= last.value()
+
+pub spec fn Range.has(self, number: Number) -> Bool {
+  @first.value() <= number.value() <= @last.value()
+}
+
+// Reads one number, or two with "to" between them. The second may be just its last four digits.
+pub fn Range.parse(text: Str) -> Range? {
+  lowered = text.lower_ascii()
+  (start, end) = lowered.cut_text("to")
+  first = try Number.parse(unicode.trim(start))
+  last = if end is some(written) { try parse_end(unicode.trim(written), first) } else { first }
+  if first.prefix.area != last.prefix.area or first.value() > last.value() { return none }
+  Range { first, last }
+}
+
+fn parse_end(text: Str, first: Number) -> Number? {
+  if parse_line_number(text) is some(line) { return Number { prefix: first.prefix, line } }
+  Number.parse(text)
+}
+
+// One part for each prefix that the range covers, in ascending order.
+pub fn Range.split_by_prefix(self) -> List<Range> {
+  claim @is_split_into(result)
+
+  var parts = List<Range>()
+  for exchange in @first.prefix.exchange..@last.prefix.exchange + 1 {
+    prefix = Prefix { area: @first.prefix.area, exchange }
+    parts.push(Range {
+      first: if prefix == @first.prefix { @first } else { Number { prefix, line: 0 } },
+      last: if prefix == @last.prefix { @last } else { Number { prefix, line: 9999 } },
+    })
+  }
+
+  parts
+}
+
+// Each part is within one prefix, the prefixes ascend, and the parts have just the range's numbers.
+pub spec fn Range.is_split_into(self, parts: [Range]) -> Bool {
+  every part in parts { part.first.prefix == part.last.prefix }
+    and every j in 0..parts.size {
+      every i in 0..j {
+        parts[i].last.prefix.exchange < parts[j].first.prefix.exchange
+      }
+    }
+    and every number: Number {
+      @has(number) == any part in parts { part.has(number) }
+    }
 }

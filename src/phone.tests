@@ -28,3 +28,41 @@ test "every number keeps its digits" (area: Code, exchange: Code, line: Line) {
   expect Number.parse("{each("", "1", "+1")}{area}{exchange}{line.zero_pad(4)}") is some(number)
     and "{number}" == "{area}-{exchange}-{line.zero_pad(4)}"
 }
+
+fn bounds(range: Range) -> Text { "{range.first} {range.last}" }
+
+fn parsed_bounds(text: Str) -> Text? { Range.parse(text).map(range => bounds(range)) }
+
+test parsed_bounds {
+  "503-555-0142"                           => "503-555-0142 503-555-0142"
+  "503-555-0142 to 0142"                   => "503-555-0142 503-555-0142"
+  "503-555-0100 to 0199"                   => "503-555-0100 503-555-0199"
+  "503-555-0100\u{a0}TO\u{a0}0199"         => "503-555-0100 503-555-0199"
+  "5035550100to0199"                       => "503-555-0100 503-555-0199"
+  "503-555-9990 to 503-556-0009"           => "503-555-9990 503-556-0009"
+  "+1 (503) 200-0000 to +1 (503) 999-9999" => "503-200-0000 503-999-9999"
+}
+
+test "a range can't run backwards or cross area codes" {
+  expect Range.parse(each("503-555-0100 to 0099", "503-556-0000 to 503-555-9999")) is none
+  expect Range.parse(each("503-999-9999 to 504-200-0000", "503-555-0100 to 504-555-0100")) is none
+}
+
+test "a range has two whole ends, or four digits for its second" {
+  end = each("", "199", "00199", "+199", "-0199", "01 99", "０199", "555-0199", "0150 to 0199")
+  expect Range.parse("503-555-0100 to {end}") is none
+  expect Range.parse(each("", "to 0199", "0100 to 503-555-0199", "503-555-0100 - 0199")) is none
+}
+
+fn split_bounds(text: Str) -> List<Text> {
+  range = Range.parse(text) else panic("a test's ranges are valid")
+  range.split_by_prefix().map(part => bounds(part))
+}
+
+test "a range is split where its prefix changes" {
+  expect split_bounds("503-555-0100 to 0199") == ["503-555-0100 503-555-0199"]
+  expect split_bounds("503-555-9999 to 503-557-0000")
+    == ["503-555-9999 503-555-9999", "503-556-0000 503-556-9999", "503-557-0000 503-557-0000"]
+  expect split_bounds("999-200-0000 to 999-999-9999")
+    == List.filled_by(800, at => "999-{200 + at}-0000 999-{200 + at}-9999")
+}
