@@ -1,4 +1,4 @@
-import ./helpers { Drawn, date, has_cycle, row, rows_of }
+import ./helpers { Center, Day, Drawn, date, has_cycle, january, row, rows_of, without_cycles }
 
 test "a chain is followed as far as the date allows" {
   first = row("A", "B", "2020-06-01")
@@ -47,5 +47,35 @@ test "exactly the consolidations that have a cycle are refused" (drawn: List<Dra
     expect Consolidations.of(rows) fails :cycle(_)
   } else {
     _ = Consolidations.of(rows)
+  }
+}
+
+test "two centers are joined by the latest step before their chains meet" {
+  known = Consolidations.of([
+    row("A", "B", "2024-01-01"),
+    row("B", "C", "2022-01-01"),
+    row("D", "C", "2023-01-01"),
+    row("C", "E", "9999-12-31"),
+  ])
+  since = date("2020-01-01")
+  expect known.first_joined("A", "D", since) == date("2024-01-01")
+  expect known.first_joined("D", "B", since) == date("2023-01-01")
+  expect known.first_joined("C", "B", since) == date("2022-01-01")
+  expect known.first_joined("A", "E", since) == date("9999-12-31")
+  expect known.first_joined("A", "F", since) is none
+  expect known.first_joined("A", "A", since) == since
+}
+
+test "the first date that joins two centers is the one found by trying each" (
+  drawn: List<Drawn>,
+  since: Day,
+) {
+  known = Consolidations.of(without_cycles(rows_of(drawn)))
+  dates = january(since).through(january(5))
+  for a in Center.all {
+    for b in Center.all {
+      expect known.first_joined(a.name, b.name, january(since))
+        == dates.first_where(on => known.resolve(a.name, on).end == known.resolve(b.name, on).end)
+    }
   }
 }
