@@ -1,9 +1,8 @@
 // Reads the three reference files, and refuses them if they don't make sense together.
-import csv
 import printf
 import time { Date }
-import unicode
 import ./consolidations { Conflict, Consolidation, Consolidations }
+import ./csv_file
 import ./names { Names, is_same_name }
 import ./phone { Number, Prefix }
 
@@ -68,24 +67,13 @@ fn Row.error(self, problem: Str) -> BadFile {
   BadFile { file: @file, problem: "line {@line}: {problem}" }
 }
 
-// Returns each row's cells in the file's columns, trimmed. Any other columns are ignored.
 fn read_rows(file: File, text: Str) -> List<Row> {
-  var rows = List<Row>()
-  {
-    var reader = csv.named_reader(text, ',')
-    reader.rename_columns(name => unicode.name_key(name))
-    positions = file.columns.map(
-      column => reader.names.find_where(name => name == column)
-        else fail BadFile { file, problem: "the first line has no column called \"{column}\"" }
-    )
-    while reader.next() {
-      cells = positions.map(position => copy unicode.trim(reader.row[position]))
-      rows.push(Row { file, line: reader.line, cells })
-    }
-  } catch csv.ParseError(e) {
-    fail BadFile { file, problem: "{e}" }
+  found = csv_file.read_rows(text, file.columns) catch e {
+    fail BadFile { file, problem: e.problem }
   }
 
+  var rows = List<Row>()
+  for row in take found { rows.push(Row { file, line: row.line, cells: row.cells }) }
   rows
 }
 

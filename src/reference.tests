@@ -1,3 +1,5 @@
+import csv
+import unicode
 import ./helpers { date, row }
 
 const good_centers = "name,prefixes\n\"Ash, OR\",503-555 971555\nBirch,\nCedar,541-555\n"

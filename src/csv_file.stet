@@ -1,0 +1,36 @@
+// Reads the named columns of a CSV file. The reference files and the orders are read the same way.
+import csv
+import unicode
+
+// The line that a row begins on, counting from 1, and its cells.
+pub data Row { line: Size, cells: List<Text> }
+
+pub data Malformed { problem: Text }
+
+// Returns each row's cells in the columns and then the optional ones, trimmed. An optional column
+// that's missing is blank, and any other columns are ignored.
+pub fn read_rows(text: Str, columns: [Str], optional_columns: [Str] = []) -> List<Row> {
+  var rows = List<Row>()
+  {
+    var reader = csv.named_reader(text, ',')
+    reader.rename_columns(name => unicode.name_key(name))
+    if columns.first_where(column => not reader.names.has(column)) is some(missing) {
+      fail Malformed { problem: "the first line has no column called \"{missing}\"" }
+    }
+
+    positions = (columns + optional_columns).map(column => reader.names.find(column))
+    while reader.next() {
+      cells = positions.map(position => if position is some(at) {
+        copy unicode.trim(reader.row[at])
+      } else {
+        ""
+      })
+
+      rows.push(Row { line: reader.line, cells })
+    }
+  } catch csv.ParseError(e) {
+    fail Malformed { problem: "{e}" }
+  }
+
+  rows
+}
