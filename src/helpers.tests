@@ -1,5 +1,7 @@
 import time { Date }
 import ./consolidations { Consolidation }
+import ./phone { Range }
+import ./reference { Reference }
 
 pub fn date(text: Str) -> Date { Date.read(text) else panic("a test's dates are valid") }
 
@@ -44,4 +46,17 @@ pub fn without_cycles(rows: [Consolidation]) -> List<Consolidation> {
   }
 
   kept
+}
+
+pub fn range(text: Str) -> Range { Range.parse(text) else panic("a test's ranges are valid") }
+
+// Birch absorbed Ash in 2020, and will absorb Cedar in 2030. No center lists 503-557.
+pub fn small_reference() -> Reference {
+  Reference.parse(
+    "name,prefixes\nAsh,503-555\nBirch Hill,503-556\nCedar,503-558\nDale,206-555\n",
+    "name\nAcme Fiber\n",
+    "absorbed,into,effective\nAsh,Birch Hill,2020-01-01\nCedar,Birch Hill,2030-01-01\n",
+  ) catch _ {
+    panic("a test's reference files are valid")
+  }
 }

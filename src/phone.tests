@@ -1,3 +1,5 @@
+import ./helpers
+
 test "a number is read however it's punctuated" {
   typed = each("5035550142", "(503) 555-0142", "503.555.0142", "1-503-555-0142", "+1 503 555 0142")
   expect Number.parse(typed) is some(number) and "{number}" == "503-555-0142"
@@ -55,8 +57,7 @@ test "a range has two whole ends, or four digits for its second" {
 }
 
 fn split_bounds(text: Str) -> List<Text> {
-  range = Range.parse(text) else panic("a test's ranges are valid")
-  range.split_by_prefix().map(part => bounds(part))
+  helpers.range(text).split_by_prefix().map(part => bounds(part))
 }
 
 test "a range is split where its prefix changes" {

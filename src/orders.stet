@@ -1,0 +1,95 @@
+// Reads a file of port orders, and finds each row's problem, if it has one.
+import printf
+import time { Date }
+import unicode
+import ./csv_file
+import ./names { is_same_name }
+import ./phone { Range }
+import ./reference { Reference }
+
+// Why a row is bad. If several apply, the first is the one that's given.
+pub type Problem = order | numbers | carrier | destination | port_date | rate_center
+
+// What a good row asks for. The centers are spelled as they're listed.
+pub data Request { numbers: Range, destination: Text, port_date: Date, rate_center: Text? }
+
+pub type Content = good(Request) | bad(Problem)
+
+// `order` is as the row wrote it, or is blank if that's the row's problem.
+pub data Row { line: Size, order: Text, content: Content }
+
+// Rows that have the same key are one order.
+pub fn Row.order_key(self) -> Text { unicode.name_key(@order) }
+
+pub fn parse(text: Str, reference: Reference) -> List<Row> {
+  read_cells(text).map(cells => cells.row(reference))
+}
+
+// A row as it was written, but for the space around each cell.
+type Cells {
+  line: Size,
+  order: Text,
+  numbers: Text,
+  carrier: Text,
+  destination: Text,
+  port_date: Text,
+  rate_center: Text,
+}
+
+const columns: [Str] = ["order", "numbers", "carrier", "destination", "port_date"]
+
+fn read_cells(text: Str) -> List<Cells> {
+  var written = List<Cells>()
+  for row in csv_file.read_rows(text, columns, optional_columns: ["rate_center"]) {
+    if row.cells.all(cell => cell.is_empty()) { continue }
+    [order, numbers, carrier, destination, port_date, rate_center] =
+      row.cells else panic("a row has a cell for each column")
+    written.push(Cells {
+      line: row.line,
+      order,
+      numbers,
+      carrier,
+      destination,
+      port_date,
+      rate_center,
+    })
+  }
+
+  written
+}
+
+fn Cells.row(self, reference: Reference) -> Row {
+  content = @content(reference)
+  Row { line: @line, order: if content is :bad(:order) { "" } else { @order }, content }
+}
+
+fn Cells.content(self, reference: Reference) -> Content {
+  claim if result is :good(request) { @asks_for(request, reference) }
+
+  if @order.is_empty() or printf.replace_control_chars(@order) != @order { return :bad(:order) }
+  numbers = Range.parse(@numbers) else return :bad(:numbers)
+  if reference.carriers.find(@carrier) is none { return :bad(:carrier) }
+  destination = reference.centers.find(@destination) else return :bad(:destination)
+  port_date = Date.read(@port_date) else return :bad(:port_date)
+  var rate_center: Text? = none
+  if not @rate_center.is_empty() {
+    rate_center = reference.centers.find(@rate_center) else return :bad(:rate_center)
+  }
+
+  :good(Request { numbers, destination, port_date, rate_center })
+}
+
+// The request is the one that was written, and each of its names is a listed one, in full.
+spec fn Cells.asks_for(self, request: Request, reference: Reference) -> Bool {
+  centers = reference.centers.all
+  Range.parse(@numbers) == request.numbers
+    and any carrier in reference.carriers.all { is_same_name(carrier, @carrier) }
+    and centers.has(request.destination)
+    and is_same_name(request.destination, @destination)
+    and Date.parse(@port_date) == request.port_date
+    and if request.rate_center is some(center) {
+      centers.has(center) and is_same_name(center, @rate_center)
+    } else {
+      @rate_center.is_empty()
+    }
+}
