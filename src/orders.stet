@@ -3,12 +3,13 @@ import printf
 import time { Date }
 import unicode
 import ./csv_file
+import ./duplicates { Listing }
 import ./names { is_same_name }
 import ./phone { Range }
 import ./reference { Reference }
 
 // Why a row is bad. If several apply, the first is the one that's given.
-pub type Problem = order | numbers | carrier | destination | port_date | rate_center
+pub type Problem = order | numbers | carrier | destination | port_date | rate_center | duplicate
 
 // What a good row asks for. The centers are spelled as they're listed.
 pub data Request { numbers: Range, destination: Text, port_date: Date, rate_center: Text? }
@@ -22,7 +23,7 @@ pub data Row { line: Size, order: Text, content: Content }
 pub fn Row.order_key(self) -> Text { unicode.name_key(@order) }
 
 pub fn parse(text: Str, reference: Reference) -> List<Row> {
-  read_cells(text).map(cells => cells.row(reference))
+  rows_from(read_cells(text), reference)
 }
 
 // A row as it was written, but for the space around each cell.
@@ -58,13 +59,33 @@ fn read_cells(text: Str) -> List<Cells> {
   written
 }
 
-fn Cells.row(self, reference: Reference) -> Row {
-  content = @content(reference)
-  Row { line: @line, order: if content is :bad(:order) { "" } else { @order }, content }
+fn rows_from(written: [Cells], reference: Reference) -> List<Row> {
+  // No row is lost, and a good one asks for just what was written.
+  claim result.size == written.size
+  claim every at, row in result {
+    row.line == written[at].line
+      and row.order == if row.content is :bad(:order) { "" } else { written[at].order }
+      and if row.content is :good(request) { written[at].asks_for(request, reference) }
+  }
+
+  are_duplicates = duplicates.find(written.map(cells => cells.listing()))
+  var rows = List<Row>()
+  for at, cells in written {
+    content = cells.content(reference, are_duplicates[at])
+    order = if content is :bad(:order) { "" } else { cells.order }
+    rows.push(Row { line: cells.line, order, content })
+  }
+
+  rows
 }
 
-fn Cells.content(self, reference: Reference) -> Content {
-  claim if result is :good(request) { @asks_for(request, reference) }
+// A row's numbers count against the rest of its order, whatever else is wrong with it.
+fn Cells.listing(self) -> Listing {
+  Listing { order_key: unicode.name_key(@order), numbers: Range.parse(@numbers) }
+}
+
+fn Cells.content(self, reference: Reference, is_duplicate: Bool) -> Content {
+  claim if result is :good(request) { @asks_for(request, reference) and not is_duplicate }
 
   if @order.is_empty() or printf.replace_control_chars(@order) != @order { return :bad(:order) }
   numbers = Range.parse(@numbers) else return :bad(:numbers)
@@ -76,6 +97,7 @@ fn Cells.content(self, reference: Reference) -> Content {
     rate_center = reference.centers.find(@rate_center) else return :bad(:rate_center)
   }
 
+  if is_duplicate { return :bad(:duplicate) }
   :good(Request { numbers, destination, port_date, rate_center })
 }
 

@@ -50,3 +50,24 @@ test "a row is skipped only if all of its cells are blank" {
   lone_cell = List.filled_by(6, at => if at == filled { "x" } else { "" }).join(",")
   expect rows_of([",,,,,", " ,\t,\u{a0},,\"\",", lone_cell]).map(row => row.line) == [4]
 }
+
+test "a row with another problem keeps it, and still makes a duplicate of a good one" {
+  expect problems([
+    "Mill,503-555-0100,Acme Fiber,Ash,2027-02-01,",
+    "Other,503-555-0100,Acme Fiber,Ash,2027-02-01,",
+    "MILL,503-555-0000 to 0100,Acme Fiber,Ash,2027-02-01,Nowhere",
+  ]) == ["duplicate", "", "rate_center"]
+}
+
+test "a row whose numbers are bad makes no duplicate" {
+  expect problems([
+    "Mill,503-555-0100,Acme Fiber,Ash,2027-02-01,",
+    "Mill,503-555-0100 to 0000,Acme Fiber,Ash,2027-02-01,",
+  ]) == ["", "numbers"]
+}
+
+test "orders are the same in any case, and differ by their accents" {
+  lines =
+    ["Peña", "PEN\u{303}A", "Pena"].map(order => "{order},503-555-0100,Acme Fiber,Ash,2027-02-01,")
+  expect problems(lines) == ["duplicate", "duplicate", ""]
+}

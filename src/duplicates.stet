@@ -1,0 +1,55 @@
+// Finds the rows of an order that share a number.
+import ./phone { Range }
+
+// The numbers that a row lists, if they could be read, and the key of its order.
+pub data Listing { order_key: Text, numbers: Range? }
+
+pub spec fn Listing.shares_with(self, other: Listing) -> Bool {
+  @order_key == other.order_key
+    and @numbers is some(own)
+    and other.numbers is some(others)
+    and own.first.value() <= others.last.value()
+    and others.first.value() <= own.last.value()
+}
+
+pub spec fn is_duplicate(listings: [Listing], at: Int) -> Bool {
+  0 <= at < listings.size
+    and any other in 0..listings.size { other != at and listings[at].shares_with(listings[other]) }
+}
+
+// A listing's position, and the values of its first and last numbers.
+data Span { at: Size, first: Int, last: Int }
+
+// Returns whether each listing shares a number with another of its order.
+pub fn find(listings: [Listing]) -> List<Bool> {
+  claim result.size == listings.size
+  claim every at in 0..listings.size { result[at] == is_duplicate(listings, at) }
+
+  // Taken by their first numbers, a span overlaps an earlier one only if it overlaps the one that
+  // reaches furthest. Any other that it overlaps also overlaps that one, and so is already marked.
+  var marked = List.filled(listings.size, false), furthest = Map<Text, Span>()
+  for span in sorted_spans(listings) {
+    order_key = listings[span.at].order_key
+    if furthest.get(order_key) is some(earlier) and span.first <= earlier.last {
+      marked[earlier.at] = true
+      marked[span.at] = true
+      if span.last <= earlier.last { continue }
+    }
+
+    furthest[order_key] = span
+  }
+
+  marked
+}
+
+fn sorted_spans(listings: [Listing]) -> List<Span> {
+  var spans = List<Span>()
+  for at, listing in listings {
+    if listing.numbers is some(range) {
+      spans.push(Span { at, first: range.first.value(), last: range.last.value() })
+    }
+  }
+
+  spans.sort_by_int(span => span.first)
+  spans
+}
