@@ -1,0 +1,124 @@
+// The results of each row of an orders file, and the answer for each order as a whole.
+import time { Date }
+import ./moves { Decision }
+import ./orders { Problem, Request, Row }
+import ./phone { Number, Range }
+import ./reference { Reference }
+
+pub table Answer | word: Str {
+  yes            | "YES"
+  no             | "NO"
+  error          | "ERROR"
+}
+
+pub type Result =
+  | bad_row(problem: Problem)
+  | unlisted_prefix(numbers: Range)
+  | decided(numbers: Range, decision: Decision, allowed_from: Date?)
+
+pub fn Result.answer(self) -> Answer {
+  match self {
+    :bad_row(_) | :unlisted_prefix(_) => :error
+    :decided(_, decision, _) => if decision.is_allowed { :yes } else { :no }
+  }
+}
+
+spec fn Result.has(self, number: Number) -> Bool {
+  match self {
+    :bad_row(_) => false
+    :unlisted_prefix(numbers) | :decided(numbers, _, _) => numbers.has(number)
+  }
+}
+
+// As at the prompt, it's the center that lists the number's prefix, or else the one that's given.
+spec fn origin_of(number: Number, request: Request, reference: Reference) -> Str? {
+  if reference.center_of(number) is some(listed) { return listed }
+  if request.rate_center is some(given) { given } else { none }
+}
+
+// The result has the decision that the prompt would give the number. If that's a no, the move is
+// allowed on every date from `allowed_from` on, and on no other.
+spec fn Result.is_right_for(self, number: Number, request: Request, reference: Reference) -> Bool {
+  known = reference.consolidations
+  origin = origin_of(number, request, reference) else return self is :unlisted_prefix(_)
+  :decided(_, decision, allowed_from) = self else return false
+  decision == moves.decide(known, origin, request.destination, request.port_date)
+    and if decision.is_allowed {
+      allowed_from is none
+    } else {
+      every date: Date {
+        known.are_joined(origin, request.destination, date)
+          == (allowed_from is some(first) and first <= date)
+      }
+    }
+}
+
+// Each of the row's numbers is in exactly one result, which is right for it, and no other is in
+// any.
+spec fn are_results_of(found: [Result], request: Request, reference: Reference) -> Bool {
+  every number: Number {
+    request.numbers.has(number) == (any one in found { one.has(number) })
+      and every at, one in found {
+        if one.has(number) {
+          one.is_right_for(number, request, reference)
+            and every earlier in 0..at { not found[earlier].has(number) }
+        }
+      }
+  }
+}
+
+// A bad row has one result, and a good one has a result for each prefix that it covers, ascending.
+pub fn of_row(row: Row, reference: Reference) -> List<Result> {
+  claim match row.content {
+    :bad(problem) => result == [:bad_row(problem)]
+    :good(request) => are_results_of(result, request, reference)
+  }
+
+  match row.content {
+    :bad(problem) => [:bad_row(problem)]
+    :good(request) =>
+      request.numbers.split_by_prefix().map(part => of_part(part, request, reference))
+  }
+}
+
+fn of_part(part: Range, request: Request, reference: Reference) -> Result {
+  // The part's numbers all have one prefix, so its first stands for them all.
+  origin =
+    reference.center_of(part.first) else request.rate_center else return :unlisted_prefix(part)
+  known = reference.consolidations
+  decision = moves.decide(known, origin, request.destination, request.port_date)
+  if decision.is_allowed { return :decided(part, decision, none) }
+  :decided(part, decision, known.first_joined(origin, request.destination, request.port_date))
+}
+
+// The row is good, and each of its numbers stays within its rate center.
+spec fn may_all_move(row: Row, reference: Reference) -> Bool {
+  row.content is :good(request) and every number: Number {
+    if request.numbers.has(number) {
+      origin_of(number, request, reference) is some(origin)
+        and reference.consolidations.are_joined(origin, request.destination, request.port_date)
+    }
+  }
+}
+
+// Each order's answer, by its key. The results aren't kept, since a row can have 800 of them.
+pub fn order_answers(rows: [Row], reference: Reference) -> Map<Text, Answer> {
+  claim every row in rows {
+    if result.get(row.order_key()) == :yes { may_all_move(row, reference) }
+  }
+
+  var answers = Map<Text, Answer>()
+  for row in rows {
+    edit answer = answers.get_or_insert(row.order_key(), :yes)
+    for found in of_row(row, reference) { answer = worse(answer, found.answer()) }
+  }
+
+  answers
+}
+
+table worse(a: Answer, b: Answer) -> Answer {
+  :error | _      => :error
+  _      | :error => :error
+  :yes   | :yes   => :yes
+  _      | _      => :no
+}
