@@ -1,6 +1,7 @@
-// porting-desk FOLDER
+// porting-desk FOLDER [--orders FILE]
 //
-// Loads the reference files in the folder, and then answers the agent's requests.
+// Loads the reference files in the folder, and then answers the agent's requests, or checks the
+// orders in the file.
 import cli
 import io
 import screen_io
@@ -8,15 +9,20 @@ import system
 import terminal
 import extra/prompt
 import extra/term_ui
+import ./csv_file { Malformed }
 import ./desk { Desk, Question, Reply }
+import ./orders
 import ./reference { BadFile, File, Reference }
+import ./results
+import ./results_csv
 
 // Says whether a phone number may move to another rate center on a given date.
 data Options {
-  folder: cli.File,  // the folder with rate_centers.csv, carriers.csv and consolidations.csv
+  folder: cli.File,   // the folder with rate_centers.csv, carriers.csv and consolidations.csv
+  orders: cli.File?,  // check the port orders in this CSV file, and print the results as CSV
 }
 
-Options is cli.Cli { folder as "FOLDER" }
+Options is cli.Cli { folder as "FOLDER", orders as "--orders FILE" }
 
 fn load(folder: Path) -> Reference {
   Reference.parse(
@@ -112,6 +118,27 @@ fn report_error(exit_code: u8, message: Str) -> u8 {
   io.report(exit_code, "porting-desk: {system.unquoted_line(message)}")
 }
 
+// Returns the exit code. The whole file is read before anything is printed.
+fn check_orders(file: cli.File, reference: Reference) -> u8 {
+  rows = orders.parse(io.read_text(file.path()), reference) catch e {
+    return match e {
+      Malformed(bad) => report_error(2, "{file.text()}: {bad.problem}")
+      io.Error(unreadable) => report_error(2, "{unreadable}")
+    }
+  }
+
+  answers = results.order_answers(rows, reference)
+  Console.print(results_csv.header)
+  for row in rows {
+    order_answer = answers.get(row.order_key()) else panic("every row's order has an answer")
+    for found in results.of_row(row, reference) {
+      Console.print(results_csv.line(row, found, order_answer))
+    }
+  }
+
+  if answers.any((_, answer) => answer == :error) { 1 } else { 0 }
+}
+
 spec fn has_heard_no_mistake() -> Bool {
   every Desk.hear(_, _) returned said { not said.is_mistake }
 }
@@ -123,13 +150,16 @@ fn main() -> u8 {
   claim if result == 0 { is_script returned false or has_heard_no_mistake() }
 
   options = cli.read<Options>("porting-desk") catch e { return cli.report(e) }
-  var desk = Desk(load(options.folder.path())) catch e {
+  reference = load(options.folder.path()) catch e {
     return match e {
       BadFile(bad) => report_error(2, "{bad.file.file_name}: {bad.problem}")
       io.Error(unreadable) => report_error(2, "{unreadable}")
     }
   }
 
+  if options.orders is some(file) { return check_orders(file, reference) }
+
+  var desk = Desk(reference)
   serve(edit desk) catch e {
     return report_error(if e is StoppedAtMistake(_) { 1 } else { 2 }, "{e}")
   }
