@@ -926,3 +926,46 @@ test "a file that isn't well-formed gives no results, even for its good rows" wi
     }
   })
 }
+
+const orders_header = "order,numbers,carrier,destination,port_date,rate_center\n"
+
+fn refusing(message: Str) -> CommandResult {
+  CommandResult { exit_code: 2, stderr: "porting-desk: {message}\n" }
+}
+
+test "an orders file that can't be read is reported by its name" with scenarios {
+  with_desk(() => {
+    expect run_command("ref --orders x.csv") == refusing(`"x.csv": no such file or folder`)
+    write_file("x.csv", [0xff])
+    expect run_command("ref --orders x.csv") == refusing(`"x.csv": it isn't UTF-8 text`)
+    expect run_command("ref --orders").exit_code == 2
+  })
+}
+
+test "an orders file needs each column but rate_center, once" with scenarios {
+  with_desk(() => {
+    column = each("order", "numbers", "carrier", "destination", "port_date")
+    expect run_orders(orders_header.replace(column, "note"))
+      == refusing("orders.csv: the first line has no column called \"{column}\"")
+    expect run_orders("Rate_Center,{orders_header}")
+      == refusing("orders.csv: two columns have the same name, on line 1")
+    expect run_orders("") == refusing(`orders.csv: the first line has no column called "order"`)
+  })
+}
+
+test "no order is checked if the reference files are refused" with scenarios {
+  with_desk(() => {
+    write_file("ref/consolidations.csv", "absorbed,into,effective\nAsh,Ash,2020-01-01\n")
+    expect run_orders("{orders_header}a,503-555-0100,Acme Wireless,Ash,2027-02-01,\n")
+      == refusing("consolidations.csv: there's a cycle: Ash -> Ash")
+  })
+}
+
+test "a file with no orders has no results, and nothing is asked, even at a terminal"
+    with scenarios {
+  with_desk(() => {
+    expect run_orders(orders_header) == printing_results("")
+    process = start_command("ref --orders orders.csv", has_terminal: true)
+    expect process.wait_for_exit(1s) == 0
+  })
+}
