@@ -969,3 +969,208 @@ test "a file with no orders has no results, and nothing is asked, even at a term
     expect process.wait_for_exit(1s) == 0
   })
 }
+
+// A number in 503-200 to 503-207. No center lists the last two of those prefixes.
+type Exchange = Int where 0 <= it <= 7
+
+table Ending | digits: Str {
+  lowest     | "0000"
+  middle     | "0142"
+  highest    | "9999"
+}
+
+data Point { exchange: Exchange, ending: Ending }
+
+fn Point.place(self) -> Int { @exchange * 3 + Int(@ending) }
+
+fn Point.written(self) -> Text { "503-20{@exchange}-{@ending.digits}" }
+
+table OrderName | written: Str {
+  mill          | "Mill"
+  shouted       | "MILL"
+  bay           | "Bay"
+  cove          | "Cove"
+}
+
+type Flaw = order | numbers | carrier | destination | port_date | rate_center
+
+data OrderRow {
+  order: OrderName,
+  ends: (Point, Point),
+  destination: Center,
+  day: Day,
+  rate_center: Center?,
+  flaw: Flaw?,
+}
+
+type OrderRows = List<OrderRow> where 1 <= it.size <= 6
+
+fn OrderRow.bounds(self) -> (Point, Point) {
+  (a, b) = @ends
+  if a.place() <= b.place() { (a, b) } else { (b, a) }
+}
+
+fn OrderRow.written(self) -> Text {
+  (first, last) = @bounds()
+  var cells: List<Text> = [
+    @order.written,
+    "{first.written()} to {last.written()}",
+    "acme wireless",
+    @destination.name.upper_ascii(),
+    "{january(@day)}",
+    @rate_center?.name else "",
+  ]
+  if @flaw is some(flaw) { cells[Int(flaw)] = "?\t?" }
+  cells.join(",") + "\n"
+}
+
+fn OrderRow.is_in_order_of(self, other: OrderRow) -> Bool {
+  @flaw != :order
+    and other.flaw != :order
+    and @order.written.equals_no_case_ascii(other.order.written)
+}
+
+// A row that has a number in common with another also has one of the drawn points in common.
+fn OrderRow.has_place(self, place: Int) -> Bool {
+  @flaw != :numbers and @bounds().0.place() <= place <= @bounds().1.place()
+}
+
+// A slow model of a chain: the center that it ends at, and the cell that shows it.
+fn model_cell(rows: [Consolidation], start: Center, day: Day) -> (Text, Text) {
+  var end: Text = start.name, cell: Text = start.name
+  while rows.first_where(row => row.absorbed == end and row.effective.day <= day) is some(row) {
+    cell.add(" > {row.into} on {row.effective}")
+    end = row.into
+  }
+
+  (end, cell)
+}
+
+// `rest` is the cells that come after the order's answer.
+data ModelResult { bounds: Text, answer: Text, rest: Text }
+
+fn model_results(rows: [Consolidation], file: [OrderRow], row: OrderRow) -> List<ModelResult> {
+  is_duplicate = List
+    .filled_by(24, place => place)
+    .any(
+      place => row.has_place(place)
+        and file.count(other => other.is_in_order_of(row) and other.has_place(place)) > 1
+    )
+  if row.flaw is not none or is_duplicate {
+    return [
+      ModelResult { bounds: ",", answer: "ERROR", rest: ",,,{row.flaw?.name else "duplicate"}" },
+    ]
+  }
+
+  (first, last) = row.bounds()
+  var modeled = List<ModelResult>()
+  for exchange in first.exchange..=last.exchange {
+    low = if exchange == first.exchange { first.ending.digits } else { "0000" }
+    high = if exchange == last.exchange { last.ending.digits } else { "9999" }
+    bounds = "503-20{exchange}-{low},503-20{exchange}-{high}"
+    origin = if exchange < 6 { some(Center.all[exchange]) } else { row.rate_center }
+    modeled.push(
+      if origin is some(center) {
+        model_decision(rows, row, center, bounds)
+      } else {
+        ModelResult { bounds, answer: "ERROR", rest: ",,,prefix" }
+      }
+    )
+  }
+
+  modeled
+}
+
+fn model_decision(
+  rows: [Consolidation],
+  row: OrderRow,
+  origin: Center,
+  bounds: Str,
+) -> ModelResult {
+  (from, from_cell) = model_cell(rows, origin, row.day)
+  (to, to_cell) = model_cell(rows, row.destination, row.day)
+  chains = "{from_cell},{to_cell},"
+  if from == to {
+    return ModelResult { bounds, answer: "YES", rest: ",{chains}" }
+  }
+
+  for day in row.day + 1..=5 {
+    if model_cell(rows, origin, day).0 == model_cell(rows, row.destination, day).0 {
+      return ModelResult { bounds, answer: "NO", rest: "{january(day)},{chains}" }
+    }
+  }
+
+  ModelResult { bounds, answer: "NO", rest: ",{chains}" }
+}
+
+test "a file of orders prints just what a plain model does" (drawn: List<Drawn>, file: OrderRows)
+    with scenarios {
+  with_desk(() => {
+    rows = without_cycles(rows_of(drawn))
+    write_reference(rows)
+    var printed = ""
+    for at, row in file {
+      answers = (file.filter(other => other.is_in_order_of(row)) + [row])
+        .flat_map(other => model_results(rows, file, other))
+        .map(modeled => copy modeled.answer)
+      order_answer = if answers.has("ERROR") {
+        "ERROR"
+      } else if answers.has("NO") {
+        "NO"
+      } else {
+        "YES"
+      }
+
+      order = if row.flaw == :order { "" } else { row.order.written }
+      for modeled in model_results(rows, file, row) {
+        ModelResult { bounds, answer, rest } = modeled
+        printed.add("{at + 2},{order},{bounds},{answer},{order_answer},{rest}\n")
+      }
+    }
+
+    expect run_orders(orders_header + file.map(row => row.written()).join(""))
+      == printing_results(printed, exit_code: if printed.contains("ERROR") { 1 } else { 0 })
+  })
+}
+
+// The answer and the two chains that the prompt gives, written as they are in a result.
+fn ask_at_prompt(number: Str, row: OrderRow, port_date: Str) -> List<Text> {
+  is_listed = not number.starts_with("503-206") and not number.starts_with("503-207")
+  origin = if is_listed { "" } else { row.rate_center?.name else "" }
+  run = run_command("ref", input: "{number}\n{origin}\nwire\n{row.destination.name}\n{port_date}\n")
+  expect run.exit_code == 0
+  var cells = List<Text>()
+  for line in run.stdout.replace(" (no consolidation applies)", "").lines() {
+    (title, some(rest)) = line.replace("    absorbed into", "step:").cut_text(": ") else continue
+    match title {
+      "YES" | "NO" => cells.push(title)
+      "step" => cells[cells.size - 1].add(" > {rest}")
+      else => cells.push(rest)
+    }
+  }
+
+  cells
+}
+
+test "the prompt agrees with each result, and says yes from its allowed_from on" (
+  drawn: List<Drawn>,
+  row: OrderRow,
+) with scenarios {
+  with_desk(() => {
+    write_reference(without_cycles(rows_of(drawn)))
+    printed = run_orders(orders_header + OrderRow { ..row, flaw: none }.written()).stdout
+    for line in printed.lines()[1..] {
+      [_, _, first, last, answer, _, allowed_from, from, to, ""] =
+        line.split(',').list() else continue
+      for number in [first, last] {
+        expect ask_at_prompt(number, row, "{january(row.day)}") == [answer, from, to]
+      }
+
+      if not allowed_from.is_empty() {
+        day_before = helpers.date(allowed_from).plus_days(-1) else panic("it's a day in 2020")
+        expect ask_at_prompt(first, row, allowed_from)[0] == "YES"
+        expect ask_at_prompt(first, row, "{day_before}")[0] == "NO"
+      }
+    }
+  })
+}
