@@ -1,6 +1,8 @@
 // The dated consolidations of rate centers, and how a center resolves through them.
 import time { Date }
 
+part shortcuts
+
 // One rate center was absorbed into another. Both are spelled as in the list of rate centers.
 pub data Consolidation { absorbed: Text, into: Text, effective: Date }
 
@@ -243,32 +245,6 @@ pub fn Consolidations.resolve(self, center: Str, date: Date) -> Chain {
 // Both centers resolve to the same one on the date.
 pub spec fn Consolidations.are_joined(self, a: Str, b: Str, date: Date) -> Bool {
   @final_center(a, date) == @final_center(b, date)
-}
-
-// The first date, from `since` on, on which both centers resolve to the same one.
-pub fn Consolidations.first_joined(self, a: Str, b: Str, since: Date) -> Date? {
-  claim terminates
-  claim every date: Date {
-    (since <= date and @are_joined(a, b, date)) == (result is some(first) and first <= date)
-  }
-
-  // Every step that either center takes before their chains meet has to be in effect.
-  var deeper: Text = a, other: Text = b, latest = since
-  while deeper != other {
-    invariant every date: Date {
-      (since <= date and @are_joined(a, b, date))
-        == (latest <= date and @are_joined(deeper, other, date))
-    }
-
-    decreases depth(@depths, deeper) + depth(@depths, other)
-
-    if depth(@depths, deeper) < depth(@depths, other) { swap(edit deeper, edit other) }
-    step = try @by_absorbed.get(deeper)
-    latest = max(latest, step.effective)
-    deeper = step.into
-  }
-
-  latest
 }
 
 // Depth falls along any linked steps, so they can't come back to where they began.

@@ -1,3 +1,4 @@
+import random
 import ./helpers { Center, Day, Drawn, date, has_cycle, january, row, rows_of, without_cycles }
 
 test "a chain is followed as far as the date allows" {
@@ -58,12 +59,13 @@ test "two centers are joined by the latest step before their chains meet" {
     row("C", "E", "9999-12-31"),
   ])
   since = date("2020-01-01")
-  expect known.first_joined("A", "D", since) == date("2024-01-01")
-  expect known.first_joined("D", "B", since) == date("2023-01-01")
-  expect known.first_joined("C", "B", since) == date("2022-01-01")
-  expect known.first_joined("A", "E", since) == date("9999-12-31")
-  expect known.first_joined("A", "F", since) is none
-  expect known.first_joined("A", "A", since) == since
+  shortcuts = known.shortcuts()
+  expect known.first_joined("A", "D", since, shortcuts) == date("2024-01-01")
+  expect known.first_joined("D", "B", since, shortcuts) == date("2023-01-01")
+  expect known.first_joined("C", "B", since, shortcuts) == date("2022-01-01")
+  expect known.first_joined("A", "E", since, shortcuts) == date("9999-12-31")
+  expect known.first_joined("A", "F", since, shortcuts) is none
+  expect known.first_joined("A", "A", since, shortcuts) == since
 }
 
 test "the first date that joins two centers is the one found by trying each" (
@@ -74,8 +76,28 @@ test "the first date that joins two centers is the one found by trying each" (
   dates = january(since).through(january(5))
   for a in Center.all {
     for b in Center.all {
-      expect known.first_joined(a.name, b.name, january(since))
+      expect known.first_joined(a.name, b.name, january(since), known.shortcuts())
         == dates.first_where(on => known.resolve(a.name, on).end == known.resolve(b.name, on).end)
     }
+  }
+}
+
+// Each center is absorbed into one of the last few before it, so chains are long and they branch.
+test "shortcuts along long chains skip no date, and never pass where two chains meet" (seed: u64) {
+  var rng = random.new(seed), rows = List<Consolidation>()
+  dates = january(1).through(date("2020-01-31"))
+  for n in 1..40 {
+    if rng.below(20) == 0 { continue }
+    into = max(0, n - 1 - rng.below(3))
+    rows.push(Consolidation { absorbed: "{n}", into: "{into}", effective: dates[rng.below(31)] })
+  }
+
+  rng.shuffle(edit rows)
+  known = Consolidations.of(rows)
+  shortcuts = known.shortcuts()
+  a = "{rng.below(40)}"
+  for n in 0..40 {
+    expect known.first_joined(a, "{n}", january(1), shortcuts)
+      == dates.first_where(on => known.resolve(a, on).end == known.resolve("{n}", on).end)
   }
 }

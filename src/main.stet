@@ -13,7 +13,7 @@ import ./csv_file { Malformed }
 import ./desk { Desk, Question, Reply }
 import ./orders
 import ./reference { BadFile, File, Reference }
-import ./results
+import ./results { Checker }
 import ./results_csv
 
 // Says whether a phone number may move to another rate center on a given date.
@@ -119,7 +119,7 @@ fn report_error(exit_code: u8, message: Str) -> u8 {
 }
 
 // Returns the exit code. The whole file is read before anything is printed.
-fn check_orders(file: cli.File, reference: Reference) -> u8 {
+fn check_orders(file: cli.File, take reference: Reference) -> u8 {
   rows = orders.parse(io.read_text(file.path()), reference) catch e {
     return match e {
       Malformed(bad) => report_error(2, "{file.text()}: {bad.problem}")
@@ -127,13 +127,12 @@ fn check_orders(file: cli.File, reference: Reference) -> u8 {
     }
   }
 
-  answers = results.order_answers(rows, reference)
+  checker = Checker(reference)
+  answers = checker.order_answers(rows)
   Console.print(results_csv.header)
   for row in rows {
     order_answer = answers.get(row.order_key()) else panic("every row's order has an answer")
-    for found in results.of_row(row, reference) {
-      Console.print(results_csv.line(row, found, order_answer))
-    }
+    for found in checker.results(row) { Console.print(results_csv.line(row, found, order_answer)) }
   }
 
   if answers.any((_, answer) => answer == :error) { 1 } else { 0 }

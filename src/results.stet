@@ -1,5 +1,6 @@
 // The results of each row of an orders file, and the answer for each order as a whole.
 import time { Date }
+import ./consolidations { Shortcuts }
 import ./moves { Decision }
 import ./orders { Problem, Request, Row }
 import ./phone { Number, Range }
@@ -67,28 +68,37 @@ spec fn are_results_of(found: [Result], request: Request, reference: Reference) 
   }
 }
 
+pub type Checker { reference: Reference, shortcuts: Shortcuts }
+  claim @shortcuts.are_of(@reference.consolidations)
+
+pub fn Checker.new(take reference: Reference) -> Checker {
+  claim identical(result.reference, reference)
+
+  Checker { shortcuts: reference.consolidations.shortcuts(), reference }
+}
+
 // A bad row has one result, and a good one has a result for each prefix that it covers, ascending.
-pub fn of_row(row: Row, reference: Reference) -> List<Result> {
+pub fn Checker.results(self, row: Row) -> List<Result> {
   claim match row.content {
     :bad(problem) => result == [:bad_row(problem)]
-    :good(request) => are_results_of(result, request, reference)
+    :good(request) => are_results_of(result, request, @reference)
   }
 
   match row.content {
     :bad(problem) => [:bad_row(problem)]
-    :good(request) =>
-      request.numbers.split_by_prefix().map(part => of_part(part, request, reference))
+    :good(request) => request.numbers.split_by_prefix().map(part => @result(part, request))
   }
 }
 
-fn of_part(part: Range, request: Request, reference: Reference) -> Result {
+fn Checker.result(self, part: Range, request: Request) -> Result {
   // The part's numbers all have one prefix, so its first stands for them all.
   origin =
-    reference.center_of(part.first) else request.rate_center else return :unlisted_prefix(part)
-  known = reference.consolidations
+    @reference.center_of(part.first) else request.rate_center else return :unlisted_prefix(part)
+  known = @reference.consolidations
   decision = moves.decide(known, origin, request.destination, request.port_date)
   if decision.is_allowed { return :decided(part, decision, none) }
-  :decided(part, decision, known.first_joined(origin, request.destination, request.port_date))
+  allowed_from = known.first_joined(origin, request.destination, request.port_date, @shortcuts)
+  :decided(part, decision, allowed_from)
 }
 
 // The row is good, and each of its numbers stays within its rate center.
@@ -102,15 +112,15 @@ spec fn may_all_move(row: Row, reference: Reference) -> Bool {
 }
 
 // Each order's answer, by its key. The results aren't kept, since a row can have 800 of them.
-pub fn order_answers(rows: [Row], reference: Reference) -> Map<Text, Answer> {
+pub fn Checker.order_answers(self, rows: [Row]) -> Map<Text, Answer> {
   claim every row in rows {
-    if result.get(row.order_key()) == :yes { may_all_move(row, reference) }
+    if result.get(row.order_key()) == :yes { may_all_move(row, @reference) }
   }
 
   var answers = Map<Text, Answer>()
   for row in rows {
     edit answer = answers.get_or_insert(row.order_key(), :yes)
-    for found in of_row(row, reference) { answer = worse(answer, found.answer()) }
+    for found in @results(row) { answer = worse(answer, found.answer()) }
   }
 
   answers

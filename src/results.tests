@@ -1,5 +1,7 @@
 import ./helpers { date, range, small_reference }
 
+fn checker() -> Checker { Checker(small_reference()) }
+
 fn request_row(numbers: Str, order: Str = "Mill", rate_center: Text? = none) -> Row {
   request = Request {
     numbers: range(numbers),
@@ -18,7 +20,7 @@ fn decided(numbers: Str, origin: Str, allowed_from: Date? = none) -> Result {
 }
 
 test "each prefix of a row has its own result, and an unlisted one doesn't stop the others" {
-  expect of_row(request_row("503-555-9990 to 503-558-0009"), small_reference()) == [
+  expect checker().results(request_row("503-555-9990 to 503-558-0009")) == [
     decided("503-555-9990 to 9999", "Ash"),
     decided("503-556-0000 to 9999", "Birch Hill"),
     :unlisted_prefix(range("503-557-0000 to 9999")),
@@ -28,7 +30,7 @@ test "each prefix of a row has its own result, and an unlisted one doesn't stop 
 
 test "a row's rate center is used only for a prefix that no center lists" {
   row = request_row("503-556-9999 to 503-557-0000", rate_center: "Dale")
-  expect of_row(row, small_reference())
+  expect checker().results(row)
     == [decided("503-556-9999", "Birch Hill"), decided("503-557-0000", "Dale")]
 }
 
@@ -45,7 +47,7 @@ test "an order's answer is the worst of its rows', even if they're apart" (drawn
     rows.push(request_row(number_that_gets(answer)))
   }
 
-  answers = order_answers(rows, small_reference())
+  answers = checker().order_answers(rows)
   worst: Answer = if drawn.has(:error) { :error } else if drawn.has(:no) { :no } else { :yes }
   expect answers.get("mill") == worst
   expect drawn.is_empty() or answers.get("other") == :yes
@@ -53,6 +55,6 @@ test "an order's answer is the worst of its rows', even if they're apart" (drawn
 
 test "a bad row has one result, which makes its order an error" {
   bad = Row { line: 3, order: "mill", content: :bad(:carrier) }
-  expect of_row(bad, small_reference()) == [:bad_row(:carrier)]
-  expect order_answers([bad, request_row("503-555-0100")], small_reference()).values() == [:error]
+  expect checker().results(bad) == [:bad_row(:carrier)]
+  expect checker().order_answers([bad, request_row("503-555-0100")]).values() == [:error]
 }

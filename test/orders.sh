@@ -54,3 +54,27 @@ awk -v columns=$columns 'BEGIN {
   }
 }' > orders.csv
 check 1
+
+# Two chains of 100,000 consolidations that are still to come meet at Hub. Walking them for each of
+# 100,000 rows would take too long.
+awk 'BEGIN {
+  print "name,prefixes\nHub,"
+  for (i = 0; i < 100000; i++) print "East " i "," (i < 800 ? "503-" (200 + i) : "") "\nWest " i ","
+}' > ref/rate_centers.csv
+awk 'BEGIN {
+  print "absorbed,into,effective"
+  for (i = 0; i < 100000; i++) {
+    print "East " i "," (i < 99999 ? "East " (i + 1) : "Hub") ",2030-01-01"
+    print "West " i "," (i < 99999 ? "West " (i + 1) : "Hub") "," (i == 54321 ? 2040 : 2029) "-01-01"
+  }
+}' > ref/consolidations.csv
+awk -v columns=$columns 'BEGIN {
+  print columns
+  for (i = 0; i < 100000; i++) {
+    n = sprintf("503-%d-%04d", 200 + i % 800, int(i / 800))
+    from = (i <= 54321 ? 2040 : 2030) "-01-01"
+    print "Big," n ",Acme,West " i ",2027-02-01"
+    print i + 2 ",Big," n "," n ",NO,NO," from ",East " i % 800 ",West " i "," > "expected"
+  }
+}' > orders.csv
+check 0
