@@ -1,7 +1,7 @@
 // The dated consolidations of rate centers, and how a center resolves through them.
 import time { Date }
 
-part shortcuts
+part shortcuts, proofs/shortcuts
 
 // One rate center was absorbed into another. Both are spelled as in the list of rate centers.
 pub data Consolidation { absorbed: Text, into: Text, effective: Date }

@@ -28,7 +28,31 @@ pub fn find(listings: [Listing]) -> List<Bool> {
   // Taken by their first numbers, a span overlaps an earlier one only if it overlaps the one that
   // reaches furthest. Any other that it overlaps also overlaps that one, and so is already marked.
   var marked = List.filled(listings.size, false), furthest = Map<Text, Span>()
-  for span in sorted_spans(listings) {
+  spans = sorted_spans(listings)
+  for done, span in spans {
+    invariant marked.size == listings.size
+    invariant every at in 0..listings.size {
+      if marked[at] { is_duplicate(listings, at) }
+    }
+
+    invariant every key, far in furthest {
+      far.is_of(listings)
+        and listings[far.at].order_key == key
+        and any i in 0..done { spans[i] == far }
+    }
+
+    invariant every i in 0..done {
+      furthest.get(listings[spans[i].at].order_key) is some(far) and spans[i].last <= far.last
+    }
+
+    invariant every j in 0..done {
+      every i in 0..j {
+        if listings[spans[i].at].shares_with(listings[spans[j].at]) {
+          marked[spans[i].at] and marked[spans[j].at]
+        }
+      }
+    }
+
     order_key = listings[span.at].order_key
     if furthest.get(order_key) is some(earlier) and span.first <= earlier.last {
       marked[earlier.at] = true
@@ -42,9 +66,32 @@ pub fn find(listings: [Listing]) -> List<Bool> {
   marked
 }
 
+spec fn Span.is_of(self, listings: [Listing]) -> Bool {
+  @at < listings.size
+    and listings[@at].numbers is some(range)
+    and @first == range.first.value()
+    and @last == range.last.value()
+}
+
+// One span for each listing that has numbers, in the order of their first numbers.
 fn sorted_spans(listings: [Listing]) -> List<Span> {
+  claim every span in result { span.is_of(listings) }
+  claim every at, listing in listings {
+    listing.numbers is none or any span in result { span.at == at }
+  }
+
+  claim result.all_distinct(span => span.at)
+  claim result.sorted((a, b) => a.first < b.first)
+
   var spans = List<Span>()
   for at, listing in listings {
+    invariant every span in spans { span.is_of(listings) and span.at < at }
+    invariant every done in 0..at {
+      listings[done].numbers is none or any span in spans { span.at == done }
+    }
+
+    invariant spans.all_distinct(span => span.at)
+
     if listing.numbers is some(range) {
       spans.push(Span { at, first: range.first.value(), last: range.last.value() })
     }

@@ -57,7 +57,7 @@ spec fn Result.is_right_for(self, number: Number, request: Request, reference: R
 // Each of the row's numbers is in exactly one result, which is right for it, and no other is in
 // any.
 spec fn are_results_of(found: [Result], request: Request, reference: Reference) -> Bool {
-  every number: Number {
+  every one in found { one is not :bad_row(_) } and every number: Number {
     request.numbers.has(number) == (any one in found { one.has(number) })
       and every at, one in found {
         if one.has(number) {
@@ -91,6 +91,11 @@ pub fn Checker.results(self, row: Row) -> List<Result> {
 }
 
 fn Checker.result(self, part: Range, request: Request) -> Result {
+  claim result is :unlisted_prefix(numbers) | :decided(numbers, _, _) and numbers == part
+  claim every number: Number {
+    if number.prefix == part.first.prefix { result.is_right_for(number, request, @reference) }
+  }
+
   // The part's numbers all have one prefix, so its first stands for them all.
   origin =
     @reference.center_of(part.first) else request.rate_center else return :unlisted_prefix(part)
@@ -98,6 +103,15 @@ fn Checker.result(self, part: Range, request: Request) -> Result {
   decision = moves.decide(known, origin, request.destination, request.port_date)
   if decision.is_allowed { return :decided(part, decision, none) }
   allowed_from = known.first_joined(origin, request.destination, request.port_date, @shortcuts)
+  prove every date: Date {
+    date > request.port_date or not known.are_joined(origin, request.destination, date)
+  } by {
+    if date <= request.port_date {
+      consolidations.resolves_onward(known, origin, date, request.port_date)
+      consolidations.resolves_onward(known, request.destination, date, request.port_date)
+    }
+  }
+
   :decided(part, decision, allowed_from)
 }
 
@@ -113,17 +127,37 @@ spec fn may_all_move(row: Row, reference: Reference) -> Bool {
 
 // Each order's answer, by its key. The results aren't kept, since a row can have 800 of them.
 pub fn Checker.order_answers(self, rows: [Row]) -> Map<Text, Answer> {
-  claim every row in rows {
-    if result.get(row.order_key()) == :yes { may_all_move(row, @reference) }
+  claim every row in rows { result.has(row.order_key()) }
+  claim every key, answer in result {
+    (answer == :yes)
+      == every row in rows { row.order_key() != key or may_all_move(row, @reference) }
   }
 
   var answers = Map<Text, Answer>()
-  for row in rows {
-    edit answer = answers.get_or_insert(row.order_key(), :yes)
-    for found in @results(row) { answer = worse(answer, found.answer()) }
+  for at, row in rows {
+    invariant every done in rows[..at] { answers.has(done.order_key()) }
+    invariant every key, answer in answers {
+      (answer == :yes)
+        == every done in rows[..at] { done.order_key() != key or may_all_move(done, @reference) }
+    }
+
+    key = row.order_key()
+    answers[key] = worse(answers.get(key) else :yes, @row_answer(row))
   }
 
   answers
+}
+
+fn Checker.row_answer(self, row: Row) -> Answer {
+  claim (result == :yes) == may_all_move(row, @reference)
+
+  found = @results(row)
+  prove every one in found {
+    if one is :unlisted_prefix(numbers) | :decided(numbers, _, _) { one.has(numbers.first) }
+  }
+
+  if found.any(one => one.answer() == :error) { return :error }
+  if found.any(one => one.answer() == :no) { :no } else { :yes }
 }
 
 table worse(a: Answer, b: Answer) -> Answer {

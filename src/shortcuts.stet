@@ -11,11 +11,13 @@ pub spec fn Shortcuts.are_of(self, known: Consolidations) -> Bool {
   every center, shortcut in @by_absorbed { known.has_shortcut(center, shortcut) }
 }
 
+spec fn Consolidations.depth_of(self, center: Str) -> Int { @depths.get(center) else 0 }
+
 // The first center on this one's chain that's no deeper than the limit, whatever the dates.
 spec fn Consolidations.center_at(self, center: Str, limit: Int) -> Str {
-  decreases depth(@depths, center)
+  decreases @depth_of(center)
 
-  if @by_absorbed.get(center) is some(step) and depth(@depths, center) > limit {
+  if @by_absorbed.get(center) is some(step) and @depth_of(center) > limit {
     @center_at(step.into, limit)
   } else {
     center
@@ -24,14 +26,14 @@ spec fn Consolidations.center_at(self, center: Str, limit: Int) -> Str {
 
 // From its latest date on, resolving the center goes the whole way, and before that it stops short.
 spec fn Consolidations.has_shortcut(self, center: Str, shortcut: Shortcut) -> Bool {
-  end_depth = depth(@depths, shortcut.into)
-  end_depth < depth(@depths, center)
+  end_depth = @depth_of(shortcut.into)
+  end_depth < @depth_of(center)
     and @center_at(center, end_depth) == shortcut.into
     and every date: Date {
       if shortcut.latest <= date {
         @final_center(center, date) == @final_center(shortcut.into, date)
       } else {
-        depth(@depths, @final_center(center, date)) > end_depth
+        @depth_of(@final_center(center, date)) > end_depth
       }
     }
 }
@@ -42,21 +44,30 @@ pub fn Consolidations.shortcuts(self) -> Shortcuts {
   // `depths` lists each center after the one that absorbed it, so a chain's end comes first.
   var by_absorbed = Map<Text, Shortcut>()
   for center, _ in @depths {
+    invariant every done, shortcut in by_absorbed { @has_shortcut(done, shortcut) }
+
     step = @by_absorbed.get(center) else panic("only an absorbed center has a depth")
     var shortcut = Shortcut { into: step.into, latest: step.effective }
+    proof step_is_shortcut(self, center, shortcut)
     if by_absorbed.get(step.into) is some(near)
         and by_absorbed.get(near.into) is some(far)
         and @distance(step.into, near.into) == @distance(near.into, far.into) {
-      shortcut = Shortcut {
-        into: far.into,
-        latest: max(step.effective, max(near.latest, far.latest)),
-      }
+      shortcut = @extended(center, @extended(center, shortcut, near), far)
     }
 
     by_absorbed[center] = shortcut
   }
 
   Shortcuts { by_absorbed }
+}
+
+fn Consolidations.extended(self, center: Str, first: Shortcut, second: Shortcut) -> Shortcut {
+  proved require @has_shortcut(center, first) and @has_shortcut(first.into, second)
+  claim @has_shortcut(center, result) and result.into == second.into
+
+  whole = Shortcut { into: second.into, latest: max(first.latest, second.latest) }
+  proof shortcuts_join(self, center, first, second, whole)
+  whole
 }
 
 fn Consolidations.distance(self, from: Str, to: Str) -> Int {
@@ -96,19 +107,36 @@ pub fn Consolidations.first_joined(
   latest
 }
 
+// The two centers are joined exactly when the whole way is in effect, and its end is joined too.
+spec fn Consolidations.is_needed(self, way: Shortcut, center: Str, other: Str) -> Bool {
+  every date: Date {
+    @are_joined(center, other, date) == (way.latest <= date and @are_joined(way.into, other, date))
+  }
+}
+
 // The deeper center's shortcut, unless that may pass where the chains meet, or else its next step.
 fn Consolidations.way_toward(self, deeper: Str, other: Str, shortcuts: Shortcuts) -> Shortcut? {
-  if shortcuts.by_absorbed.get(deeper) is some(own) {
-    if @distance(own.into, other) >= 0 { return own }
+  proved require shortcuts.are_of(self)
+  proved require deeper != other and @depth_of(deeper) >= @depth_of(other)
+  claim terminates
+  claim if result is some(way) {
+    @is_needed(way, deeper, other) and @depth_of(way.into) < @depth_of(deeper)
+  } else {
+    every date: Date { not @are_joined(deeper, other, date) }
+  }
 
+  if shortcuts.by_absorbed.get(deeper) is some(own) {
     // If the chains are apart at some depth, they haven't met yet.
-    if shortcuts.by_absorbed.get(other) is some(others)
-        and @distance(own.into, others.into) == 0
-        and own.into != others.into {
+    are_apart = shortcuts.by_absorbed.get(other) is some(others)
+      and @distance(own.into, others.into) == 0
+      and own.into != others.into
+    if are_apart or @distance(own.into, other) >= 0 {
+      proof shortcut_is_needed(self, own, deeper, other)
       return own
     }
   }
 
+  proof deeper_has_to_move(self, deeper, other)
   step = try @by_absorbed.get(deeper)
   Shortcut { into: step.into, latest: step.effective }
 }
