@@ -120,6 +120,13 @@ fn report_error(exit_code: u8, message: Str) -> u8 {
 
 // Returns the exit code. The whole file is read before anything is printed.
 fn check_orders(file: cli.File, take reference: Reference) -> u8 {
+  claim if result == 2 { Console.print never called }
+
+  // A result is only written with the answer of its own row's order.
+  claim before results_csv.line(row, _, order_answer) {
+    any Checker.order_answers(_, _) returned found { found.get(row.order_key()) == order_answer }
+  }
+
   rows = orders.parse(io.read_text(file.path()), reference) catch e {
     return match e {
       Malformed(bad) => report_error(2, "{file.text()}: {bad.problem}")

@@ -5,7 +5,7 @@ import unicode
 import ./csv_file
 import ./duplicates { Listing }
 import ./names { is_same_name }
-import ./phone { Range }
+import ./phone { Number, Range }
 import ./reference { Reference }
 
 // Why a row is bad. If several apply, the first is the one that's given.
@@ -68,15 +68,34 @@ fn rows_from(written: [Cells], reference: Reference) -> List<Row> {
       and if row.content is :good(request) { written[at].asks_for(request, reference) }
   }
 
+  // No order asks to move a number twice.
+  claim every j in 0..result.size {
+    every i in 0..j { not result[i].clashes_with(result[j]) }
+  }
+
   are_duplicates = duplicates.find(written.map(cells => cells.listing()))
   var rows = List<Row>()
   for at, cells in written {
+    invariant rows.size == at
+    invariant every done, row in rows {
+      row.line == written[done].line
+        and row.content == written[done].content(reference, are_duplicates[done])
+        and row.order == if row.content is :bad(:order) { "" } else { written[done].order }
+    }
+
     content = cells.content(reference, are_duplicates[at])
     order = if content is :bad(:order) { "" } else { cells.order }
     rows.push(Row { line: cells.line, order, content })
   }
 
   rows
+}
+
+spec fn Row.clashes_with(self, other: Row) -> Bool {
+  @order_key() == other.order_key()
+    and @content is :good(own)
+    and other.content is :good(others)
+    and any number: Number { own.numbers.has(number) and others.numbers.has(number) }
 }
 
 // A row's numbers count against the rest of its order, whatever else is wrong with it.
