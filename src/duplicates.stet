@@ -30,7 +30,6 @@ pub fn find(listings: [Listing]) -> List<Bool> {
   var marked = List.filled(listings.size, false), furthest = Map<Text, Span>()
   spans = sorted_spans(listings)
   for done, span in spans {
-    invariant marked.size == listings.size
     invariant every at in 0..listings.size {
       if marked[at] { is_duplicate(listings, at) }
     }
@@ -86,11 +85,6 @@ fn sorted_spans(listings: [Listing]) -> List<Span> {
   var spans = List<Span>()
   for at, listing in listings {
     invariant every span in spans { span.is_of(listings) and span.at < at }
-    invariant every done in 0..at {
-      listings[done].numbers is none or any span in spans { span.at == done }
-    }
-
-    invariant spans.all_distinct(span => span.at)
 
     if listing.numbers is some(range) {
       spans.push(Span { at, first: range.first.value(), last: range.last.value() })

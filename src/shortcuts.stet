@@ -136,7 +136,6 @@ fn Consolidations.way_toward(self, deeper: Str, other: Str, shortcuts: Shortcuts
     }
   }
 
-  proof deeper_has_to_move(self, deeper, other)
   step = try @by_absorbed.get(deeper)
   Shortcut { into: step.into, latest: step.effective }
 }

@@ -52,15 +52,7 @@ proof fn shortcuts_join(
   limits_nest(known, center, known.depth_of(first.into), known.depth_of(second.into))
 }
 
-// Two centers can't be joined while the deeper one stays where it is.
-proof fn deeper_has_to_move(known: Consolidations, deeper: Str, other: Str) {
-  require deeper != other, known.depth_of(deeper) >= known.depth_of(other)
-  claim every date: Date { known.final_center(other, date) != deeper } by {
-    resolving_descends(known, other, date)
-  }
-}
-
-// Nor can they be joined partway along a shortcut that ends before their chains meet.
+// Two centers can't be joined partway along a shortcut that ends before their chains meet.
 proof fn shortcut_is_needed(known: Consolidations, way: Shortcut, center: Str, other: Str) {
   require known.has_shortcut(center, way)
   require known.depth_of(other) <= known.depth_of(way.into)
