@@ -54,8 +54,7 @@ spec fn Result.is_right_for(self, number: Number, request: Request, reference: R
     }
 }
 
-// Each of the row's numbers is in exactly one result, which is right for it, and no other is in
-// any.
+// Each of the row's numbers is in exactly one result, which is right for it. No other is in any.
 spec fn are_results_of(found: [Result], request: Request, reference: Reference) -> Bool {
   every one in found { one is not :bad_row(_) } and every number: Number {
     request.numbers.has(number) == (any one in found { one.has(number) })
@@ -103,6 +102,8 @@ fn Checker.result(self, part: Range, request: Request) -> Result {
   decision = moves.decide(known, origin, request.destination, request.port_date)
   if decision.is_allowed { return :decided(part, decision, none) }
   allowed_from = known.first_joined(origin, request.destination, request.port_date, @shortcuts)
+
+  // A move that's refused on the port date would have been refused on any earlier one.
   prove every date: Date {
     date > request.port_date or not known.are_joined(origin, request.destination, date)
   } by {
