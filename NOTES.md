@@ -2,8 +2,15 @@
 
 ## Open questions about the spec
 
-- **Should an order's name be kept from running as a spreadsheet's formula?** It's printed as it was
-  written, as the ticket says, so a spreadsheet that opens the results may run one that begins with `=`.
+- **Should an alias with a comma be taken without asking?** The ticket says that an alias means its
+  center or carrier, but rule 7 outranks it. So at the prompt, `Salem, OR` as an alias of West Salem, OR
+  brings a list of one. An orders file takes it, since nobody types there.
+- **May two centers, or two carriers, share an alias?** For now the file is refused, as it is if an
+  alias is another's listed name, since the alias couldn't mean both. The desk could ask which instead,
+  and an order could get an ERROR.
+- **Should an alias be taken if it's also part of other names?** It is, as a whole name is, since it
+  isn't a partial name under rule 6. So if `PORTLAND` is an alias of Portland, OR, typing it no longer
+  offers Portland, ME.
 
 ## Rules that must always hold
 
@@ -21,6 +28,8 @@
 11. Each number of a good row is in exactly one of that row's results, and a YES or NO, with its chains,
     is what the prompt would give that number.
 12. A move is allowed on its `allowed_from` date, and on no earlier one.
+13. A YES or NO reached by an alias is the one that the listed name gives, with the same chains.
+14. Reference files without aliases give just what they'd give if the desk knew nothing of aliases.
 
 ## Other rules
 
@@ -32,7 +41,13 @@
 - A rate center can be absorbed into one that's already gone. If A goes into B in 2022, and B went into
   C in 2020, then A resolves to itself until 2022, and to C from then on.
 - A cycle is refused whatever its dates. A rate center absorbed into itself is a cycle.
-- A name that's typed in full, in any case, is taken even if it's part of another name.
+- A name or an alias that's typed in full, in any case, is taken even if it's part of another name. As
+  in a name, an alias's accents and inner spaces count. Aliases aren't searched.
+- At the prompt, an alias with a comma is taken only if its listed name begins with it. Otherwise that
+  name is offered as a list of one.
+- While a list is in force, digits choose from it even if they're an alias.
+- An alias may be repeated in its own cell, or be its own row's name. A center and a carrier may have
+  the same alias.
 - Names that only look alike are different centers, such as those that differ in their inner spaces, an
   invisible character or the kind of apostrophe. A consolidation of one doesn't apply to the other, and
   the files aren't refused.
@@ -48,6 +63,8 @@
 - Tab fills in a name only if Enter would take it. Otherwise it lists the matches, and further Tabs
   step through them. It leaves a number from the list as it is. Its own list has no numbers, and doesn't
   replace the one that's in force.
+- For a whole alias, Tab offers just its listed name. It lists that name, and doesn't fill it in, if
+  Enter would ask about the alias, or would read the name as a number from the list.
 - Numbers are North American: ten digits, perhaps after 1 or +1. Neither the area code nor the
   exchange begins with 0 or 1.
 - Only 0 to 9 are digits, in a number, a range, a date or a choice from a list. So while a list is in
@@ -59,14 +76,17 @@
   and gives no warning.
 - A link among the files can't lead out of their folder.
 - A file is also refused for a missing or repeated column, a bad date or prefix, a prefix that's listed
-  twice, a blank or repeated name, a control character in a name, or a consolidation of an unlisted
-  center. There has to be at least one rate center and one carrier.
+  twice, a blank or repeated name, a control character in a name or an alias, an alias that's another
+  row's name or alias, or a consolidation that gives an unlisted center or an alias. There has to be at
+  least one rate center and one carrier.
 - History lasts for one run, and nothing is written to disk.
 - In an orders file, a range's `to` may be in any case, and needs no spaces around it. A short second end
   is exactly four digits, with no punctuation.
 - Orders are told apart as names are, so accents and inner spaces count. A cell is trimmed first, so a tab
   at the end of an order isn't a problem. A line separator or a mark that changes the direction of text
   counts as a control character, as it does in a name.
+- An order's name is printed as it was written, even if it begins with `=`, since results are matched to
+  orders by it.
 - A row whose `numbers` is bad has no numbers, so it makes no other row a duplicate.
 - A bad `rate_center` is a problem even if every prefix of its row is listed.
 - An orders file that has its columns and no rows gives just the first line, and exits with 0.
