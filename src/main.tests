@@ -912,6 +912,15 @@ test "an orders file is read as a spreadsheet writes it" with scenarios {
   })
 }
 
+test "an order's name is printed as it was written, even if it looks like a formula"
+    with scenarios {
+  with_desk(() => {
+    order = each("=1+1", "+1", "-1", "@Bay")
+    expect run_orders("{orders_header}{order},503-555-0100,Acme Wireless,Ash,2020-01-01,\n")
+      == printing_results("2,{order},503-555-0100,503-555-0100,YES,YES,,Ash,Ash,\n")
+  })
+}
+
 test "a file that isn't well-formed gives no results, even for its good rows" with scenarios {
   with_future_consolidations(() => {
     file = """
