@@ -1,4 +1,4 @@
-// A list of names, and which of them a partial name means.
+// A list of names, and which of them an alias or a partial name means.
 import text_search
 import unicode
 import extra/fuzzy
@@ -10,11 +10,13 @@ pub type Names {
   pub readonly all: List<Text> = [],
   folded: List<Text> = [],  // The same names, in lower case and without accents.
   positions: Map<Text, Size> = Map(),
+  alias_positions: Map<Text, Size> = Map(),
 }
   claim @folded.size == @all.size
   claim every at, name in @all { @folded[at] == text_search.fold(name) }
   claim every at, name in @all { @positions.get(unicode.name_key(name)) == at }
   claim every key, at in @positions { at < @all.size and unicode.name_key(@all[at]) == key }
+  claim every _, at in @alias_positions { at < @all.size }
 
 // The two differ at most in case, in the space around them and in how an accent is encoded.
 pub spec fn is_same_name(a: Str, b: Str) -> Bool { unicode.name_key(a) == unicode.name_key(b) }
@@ -42,6 +44,42 @@ pub fn Names.find(self, name: Str) -> Str? {
   }
 
   @all[try @positions.get(unicode.name_key(name))]
+}
+
+// Returns false, and adds nothing, if the alias already means another name.
+pub fn Names.add_alias(edit self, alias: Str, position: Size) -> Bool {
+  require position < @all.size
+  claim @all == old @all
+  claim result == ((old self).identify(alias) is none or (old self).means(alias, @all[position]))
+  claim every written: Text, name: Text {
+    @means(written, name)
+      == ((old self).means(written, name)
+        or (result and is_same_name(written, alias) and name == @all[position]))
+  }
+
+  if @identify(alias) is some(meant) { return meant == @all[position] }
+  @alias_positions[unicode.name_key(alias)] = position
+  true
+}
+
+// What's written is the listed name, or else one of its aliases, in full.
+pub spec fn Names.means(self, written: Str, name: Str) -> Bool {
+  key = unicode.name_key(written)
+  (@positions.get(key) else @alias_positions.get(key)) is some(at) and @all[at] == name
+}
+
+// Finds a whole name or a whole alias, in any case, and returns the listed name.
+pub fn Names.identify(self, written: Str) -> Str? {
+  claim if result is some(found) { @all.has(found) and @means(written, found) }
+  claim every name: Text {
+    if @means(written, name) { result == name }
+  }
+
+  // No alias hides a listed name.
+  claim if @find(written) is some(listed) { result == listed }
+
+  key = unicode.name_key(written)
+  @all[try (@positions.get(key) else @alias_positions.get(key))]
 }
 
 // The names that have the letters of each typed word in order, best first.

@@ -1,6 +1,7 @@
 // Reads the three reference files, and refuses them if they don't make sense together.
 import printf
 import time { Date }
+import unicode
 import ./consolidations { Conflict, Consolidation, Consolidations }
 import ./csv_file
 import ./names { Names, is_same_name }
@@ -32,11 +33,13 @@ pub type Reference {
 pub fn Reference.parse(rate_centers: Str, carriers: Str, consolidations: Str) -> Reference {
   // What's loaded is just what the rows of the files say.
   claim if succeeds and read_rows(:rate_centers, rate_centers) returns rows {
-    are_names_of(result.centers, rows) and are_prefixes_of(result.centers_by_prefix, rows)
+    are_names_of(result.centers, rows)
+      and are_meanings_of(result.centers, rows)
+      and are_prefixes_of(result.centers_by_prefix, rows)
   }
 
   claim if succeeds and read_rows(:carriers, carriers) returns rows {
-    are_names_of(result.carriers, rows)
+    are_names_of(result.carriers, rows) and are_meanings_of(result.carriers, rows)
   }
 
   claim if succeeds and read_rows(:consolidations, consolidations) returns rows {
@@ -61,20 +64,29 @@ pub fn Reference.center_of(self, number: Number) -> Str? {
   try @centers_by_prefix.get(number.prefix)
 }
 
-type Row { file: File, line: Size, cells: List<Text> }
+type Row { file: File, line: Size, cells: List<Text>, aliases: List<Text> }
 
 fn Row.error(self, problem: Str) -> BadFile {
   BadFile { file: @file, problem: "line {@line}: {problem}" }
 }
 
 fn read_rows(file: File, text: Str) -> List<Row> {
-  found = csv_file.read_rows(text, file.columns) catch e {
+  found = csv_file.read_rows(text, file.columns, optional_columns: ["aliases"]) catch e {
     fail BadFile { file, problem: e.problem }
   }
 
   var rows = List<Row>()
-  for row in take found { rows.push(Row { file, line: row.line, cells: row.cells }) }
+  for row in take found {
+    var cells = row.cells
+    aliases = split_aliases(cells.pop() else panic("a row has a cell for each column"))
+    rows.push(Row { file, line: row.line, cells, aliases })
+  }
+
   rows
+}
+
+fn split_aliases(cell: Str) -> List<Text> {
+  cell.split(';').map(part => copy unicode.trim(part)).filter(alias => not alias.is_empty())
 }
 
 spec fn Row.cell(self, column: Int) -> Str {
@@ -86,8 +98,19 @@ spec fn are_names_of(names: Names, rows: [Row]) -> Bool {
   names.all.size == rows.size and every at, row in rows { names.all[at] == row.cell(0) }
 }
 
+spec fn Row.is_called(self, written: Str) -> Bool {
+  is_same_name(written, @cell(0)) or any alias in @aliases { is_same_name(written, alias) }
+}
+
+// A row's name and its aliases all mean that row's name, and nothing else means anything.
+spec fn are_meanings_of(names: Names, rows: [Row]) -> Bool {
+  every written: Text, name: Text {
+    names.means(written, name) == any row in rows { row.is_called(written) and name == row.cell(0) }
+  }
+}
+
 fn read_names(file: File, rows: [Row]) -> Names {
-  claim if succeeds { are_names_of(result, rows) }
+  claim if succeeds { are_names_of(result, rows) and are_meanings_of(result, rows) }
 
   if rows.is_empty() { fail BadFile { file, problem: "it lists no names" } }
   var names = Names()
@@ -103,7 +126,23 @@ fn read_names(file: File, rows: [Row]) -> Names {
     if not names.add(name) { fail row.error("\"{name}\" is listed twice") }
   }
 
+  // These come last, so that an alias is checked against the names in later rows too.
+  for position, row in rows { add_aliases(edit names, row, position) }
+
   names
+}
+
+fn add_aliases(edit names: Names, row: Row, position: Size) {
+  for alias in row.aliases {
+    if printf.replace_control_chars(alias) != alias {
+      fail row.error("an alias has a control character")
+    }
+
+    if not names.add_alias(alias, position) {
+      meant = names.identify(alias) else panic("only an alias that means a name is turned down")
+      fail row.error("the alias \"{alias}\" already means \"{meant}\"")
+    }
+  }
 }
 
 spec fn Row.lists(self, prefix: Prefix) -> Bool {

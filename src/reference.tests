@@ -120,6 +120,53 @@ test "bad names are refused" {
     == "rate_centers.csv: line 2: the name is blank"
 }
 
+test "each alias is trimmed, and a blank one is ignored" {
+  carriers = "Aliases,name\n\" ;Apex Tel ;;\u{a0}Añil, Inc.\t;\n\u{3000};\",Acme\n,Bolt\n"
+  names = Reference.parse(good_centers, carriers, header).carriers
+  expect names.all == ["Acme", "Bolt"]
+  expect names.identify(each("apex tel", "AÑIL, INC.", "An\u{303}il, Inc.", "acme")) == "Acme"
+  expect names.identify(each("", " ", ";", "Apex", "Apex  Tel", "Anil, Inc.")) is none
+}
+
+test "an alias with a control character is refused" {
+  control = each("\n", "\t", "\u{1b}", "\u{9b}", "\u{2028}", "\u{202e}")
+  expect refusal(carriers: "name,aliases\nAcme,\"Apex; A{control}B\"\n")
+    == "carriers.csv: line 2: an alias has a control character"
+  expect refusal(centers: "name,prefixes,aliases\nAsh,,\nBirch,,\"A{control}B\"\n")
+    == "rate_centers.csv: line 3: an alias has a control character"
+}
+
+test "an alias that could mean two names is refused, whichever comes first" {
+  expect refusal(carriers: "name,aliases\nAcme,Apex\nBolt,Zip; APEX\n")
+    == `carriers.csv: line 3: the alias "APEX" already means "Acme"`
+  expect refusal(centers: "name,prefixes,aliases\nAsh,,\nBirch,,ash\n")
+    == `rate_centers.csv: line 3: the alias "ash" already means "Ash"`
+  expect refusal(centers: "name,prefixes,aliases\nAsh,,BIRCH\nBirch,,\n")
+    == `rate_centers.csv: line 2: the alias "BIRCH" already means "Birch"`
+}
+
+test "an alias may be repeated for its own name, or be shared by a center and a carrier" {
+  reference = Reference.parse(
+    "name,prefixes,aliases\nAsh,,Apex; APEX; ash; Acme\n",
+    "name,aliases\nAcme,Apex; Ash\n",
+    header,
+  )
+  written = each("Apex", "Ash", "Acme")
+  expect reference.centers.identify(written) == "Ash"
+    and reference.carriers.identify(written) == "Acme"
+}
+
+test "a consolidation can't give a center by its alias" {
+  centers = "name,prefixes,aliases\nAsh,,\nBirch,,BRCH\n"
+  expect refusal(centers, consolidations: "{header}{each("BRCH,Ash", "Ash,BRCH")},2020-01-01\n")
+    == `consolidations.csv: line 2: "BRCH" isn't in rate_centers.csv`
+}
+
+test "a column of aliases among the consolidations is ignored, as any other is" {
+  text = "absorbed,into,effective,aliases\nBirch,Cedar,2020-01-01,BRCH; a\u{1b}b\n"
+  expect Reference.parse(good_centers, good_carriers, text).centers.identify("BRCH") is none
+}
+
 test "bad prefixes are refused" {
   expect refusal(centers: "name,prefixes\nAsh,503 555\n")
     == `rate_centers.csv: line 2: "503" isn't a prefix such as 503-555`
