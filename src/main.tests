@@ -1183,3 +1183,112 @@ test "the prompt agrees with each result, and says yes from its allowed_from on"
     }
   })
 }
+
+fn with_aliases(scene: fn()) {
+  centers = """
+    name,prefixes,aliases
+    "Alder Creek, OR",503-555,ALDER CRK
+    "Birch Hill, OR",,
+    "Cedar Valley, OR",541-555, CEDAR VLY ;;Old Quarry;
+    "Dale Junction, OR",,DALE JCT
+    "Elk Harbor, WA",206-555,Cañon Quay
+    "Birch Falls, WA",360-555,
+
+    """
+  carriers = """
+    name,aliases
+    Cascade Telephone,Timberline Tel; CASCADE TELCO
+    Cascade Wireless,
+    Harbor Fiber,Quickline
+
+    """
+  consolidations = """
+    absorbed,into,effective
+    "Alder Creek, OR","Birch Hill, OR",2019-03-01
+    "Dale Junction, OR","Cedar Valley, OR",2021-01-01
+    "Birch Hill, OR","Cedar Valley, OR",2024-07-15
+    "Birch Falls, WA","Elk Harbor, WA",2030-01-01
+
+    """
+  with_desk(() => {
+    write_file("ref/rate_centers.csv", centers)
+    write_file("ref/carriers.csv", carriers)
+    write_file("ref/consolidations.csv", consolidations)
+    scene()
+  })
+}
+
+fn replace_in_file(path: Str, from: Str, to: Str) {
+  text = scenarios.read_file(path) else panic("the test wrote this file")
+  write_file(path, text.replace(from, to))
+}
+
+test "an order may give aliases, and its results show the listed names" with scenarios {
+  with_aliases(() => {
+    rows = """
+      Mill,503-555-9998 to 503-556-0001,cascade telco,dale jct,2027-02-01,Cedar Vly
+      =Bay,360-555-0142,QUICKLINE,CAÑON QUAY,2027-02-01,
+
+      """
+    printed = """
+      2,Mill,503-555-9998,503-555-9999,YES,YES,,"Alder Creek, OR > Birch Hill, OR on 2019-03-01 > Cedar Valley, OR on 2024-07-15","Dale Junction, OR > Cedar Valley, OR on 2021-01-01",
+      2,Mill,503-556-0000,503-556-0001,YES,YES,,"Cedar Valley, OR","Dale Junction, OR > Cedar Valley, OR on 2021-01-01",
+      3,=Bay,360-555-0142,360-555-0142,NO,NO,2030-01-01,"Birch Falls, WA","Elk Harbor, WA",
+
+      """
+    expect run_orders(orders_header + rows) == printing_results(printed)
+  })
+}
+
+test "an order's alias has to be whole, and of the right kind" with scenarios {
+  with_aliases(() => {
+    rows = """
+      A,541-555-0100,Timberline,DALE JCT,2027-02-01,
+      B,541-555-0100,DALE JCT,DALE JCT,2027-02-01,
+      C,541-555-0100,Quickline,Quickline,2027-02-01,
+      D,541-555-0100,Quickline,Canon Quay,2027-02-01,
+      E,541-555-0100,Quickline,DALE JCT,2027-02-01,ALDER  CRK
+      F,541-555-0100,,DALE JCT,2027-02-01,
+      G,541-555-0100,Quickline,,2027-02-01,
+      H,541-555-0100,Quickline,DALE JCT,2027-02-01,
+
+      """
+    printed = """
+      2,A,,,ERROR,ERROR,,,,carrier
+      3,B,,,ERROR,ERROR,,,,carrier
+      4,C,,,ERROR,ERROR,,,,destination
+      5,D,,,ERROR,ERROR,,,,destination
+      6,E,,,ERROR,ERROR,,,,rate_center
+      7,F,,,ERROR,ERROR,,,,carrier
+      8,G,,,ERROR,ERROR,,,,destination
+      9,H,541-555-0100,541-555-0100,YES,YES,,"Cedar Valley, OR","Dale Junction, OR > Cedar Valley, OR on 2021-01-01",
+
+      """
+    expect run_orders(orders_header + rows) == printing_results(printed, exit_code: 1)
+  })
+}
+
+test "an order's alias may have a comma" with scenarios {
+  with_aliases(() => {
+    replace_in_file("ref/rate_centers.csv", "Cañon Quay", `"Harbor, WA"`)
+    expect run_orders("{orders_header}a,206-555-0100,Quickline,\"harbor, wa\",2027-02-01,\n")
+      == printing_results(
+        "2,a,206-555-0100,206-555-0100,YES,YES,,\"Elk Harbor, WA\",\"Elk Harbor, WA\",\n"
+      )
+  })
+}
+
+test "a consolidation that gives an alias is refused before any question is asked" with scenarios {
+  with_aliases(() => {
+    replace_in_file("ref/consolidations.csv", `"Dale Junction, OR"`, "DALE JCT")
+    expect run_command("ref")
+      == refusing(`consolidations.csv: line 3: "DALE JCT" isn't in rate_centers.csv`)
+  })
+}
+
+test "so is an alias with a control character" with scenarios {
+  with_aliases(() => {
+    replace_in_file("ref/carriers.csv", "Quickline", "Quick\u{1b}line")
+    expect run_command("ref") == refusing("carriers.csv: line 4: an alias has a control character")
+  })
+}

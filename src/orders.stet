@@ -4,7 +4,6 @@ import time { Date }
 import unicode
 import ./csv_file
 import ./duplicates { Listing }
-import ./names { is_same_name }
 import ./phone { Number, Range }
 import ./reference { Reference }
 
@@ -108,28 +107,28 @@ fn Cells.content(self, reference: Reference, is_duplicate: Bool) -> Content {
 
   if @order.is_empty() or printf.replace_control_chars(@order) != @order { return :bad(:order) }
   numbers = Range.parse(@numbers) else return :bad(:numbers)
-  if reference.carriers.find(@carrier) is none { return :bad(:carrier) }
-  destination = reference.centers.find(@destination) else return :bad(:destination)
+  if reference.carriers.identify(@carrier) is none { return :bad(:carrier) }
+  destination = reference.centers.identify(@destination) else return :bad(:destination)
   port_date = Date.read(@port_date) else return :bad(:port_date)
   var rate_center: Text? = none
   if not @rate_center.is_empty() {
-    rate_center = reference.centers.find(@rate_center) else return :bad(:rate_center)
+    rate_center = reference.centers.identify(@rate_center) else return :bad(:rate_center)
   }
 
   if is_duplicate { return :bad(:duplicate) }
   :good(Request { numbers, destination, port_date, rate_center })
 }
 
-// The request is the one that was written, and each of its names is a listed one, in full.
+// The request is the one that was written, and each name is a listed one or an alias, in full.
 spec fn Cells.asks_for(self, request: Request, reference: Reference) -> Bool {
-  centers = reference.centers.all
+  centers = reference.centers
   Range.parse(@numbers) == request.numbers
-    and any carrier in reference.carriers.all { is_same_name(carrier, @carrier) }
-    and centers.has(request.destination)
-    and is_same_name(request.destination, @destination)
+    and any carrier in reference.carriers.all { reference.carriers.means(@carrier, carrier) }
+    and centers.all.has(request.destination)
+    and centers.means(@destination, request.destination)
     and Date.parse(@port_date) == request.port_date
     and if request.rate_center is some(center) {
-      centers.has(center) and is_same_name(center, @rate_center)
+      centers.all.has(center) and centers.means(@rate_center, center)
     } else {
       @rate_center.is_empty()
     }
