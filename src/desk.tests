@@ -120,6 +120,38 @@ test "a list outlasts a search that finds nothing, but not one that brings anoth
   expect desk.hear("1").lines == ["  Zone 7"]
 }
 
+fn desk_with_aliases() -> Desk {
+  rate_centers = """
+    name,prefixes,aliases
+    Ash,503-555,2; ASH
+    Ashby,,
+    Birch Falls,,"Falls, OR"
+    Birch Hill,,Old Quarry; Fall
+    1,,One
+    """
+  var desk = new_desk(rate_centers)
+  _ = desk.talk(["503-555-0142", "wire"])
+  desk
+}
+
+test "an alias with a comma is taken once the agent has confirmed it" {
+  var desk = desk_with_aliases()
+  expect desk.talk(["falls, or", "1"]) == """
+    Destination: falls, or
+      1. Birch Falls
+    Destination (a number from the list, or a name): 1
+      Birch Falls
+    Port date:
+    """
+}
+
+test "digits are an alias only while no list is in force" {
+  (search, name) = each(("", "Ash"), ("birch", "Birch Falls"))
+  var desk = desk_with_aliases()
+  _ = desk.hear(search)
+  expect desk.hear("2").lines == ["  {name}"]
+}
+
 // Its rate centers are Zone 10, Zone 11 and so on, and none lists a prefix.
 fn desk_with_zones(count: Size) -> Desk {
   var zones = "name,prefixes\n"

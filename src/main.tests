@@ -1292,3 +1292,78 @@ test "so is an alias with a control character" with scenarios {
     expect run_command("ref") == refusing("carriers.csv: line 4: an alias has a control character")
   })
 }
+
+test "an alias is taken at the prompt, and its listed name is echoed" with scenarios {
+  with_aliases(() => {
+    input = "503-555-0142\ntimberline tel\n DALE JCT \n2027-01-07\n"
+    expect run_command("ref", input: input) == CommandResult {
+      stdout: """
+        Number:
+          503-555-0142 is in Alder Creek, OR
+        Losing carrier:
+          Cascade Telephone
+        Destination:
+          Dale Junction, OR
+        Port date:
+        Move 503-555-0142 to Dale Junction, OR, leaving Cascade Telephone?
+        YES: on 2027-01-07 both are in Cedar Valley, OR.
+          Number's rate center: Alder Creek, OR
+            absorbed into Birch Hill, OR on 2019-03-01
+            absorbed into Cedar Valley, OR on 2024-07-15
+          Destination: Dale Junction, OR
+            absorbed into Cedar Valley, OR on 2021-01-01
+
+        Number:
+
+        """,
+    }
+  })
+}
+
+test "an alias is taken for the number's rate center, and while a list is in force" with scenarios {
+  with_aliases(() => {
+    input = "971-555-0100\nalder crk\ncascade\nQuickline\nold quarry\n2024-07-14\n"
+    expect run_command("ref", input: input) == CommandResult {
+      stdout: """
+        Number:
+          No rate center lists the prefix 971-555.
+        Number's rate center:
+          Alder Creek, OR
+        Losing carrier:
+          1. Cascade Wireless
+          2. Cascade Telephone
+        Losing carrier (a number from the list, or a name):
+          Harbor Fiber
+        Destination:
+          Cedar Valley, OR
+        Port date:
+        Move 971-555-0100 to Cedar Valley, OR, leaving Harbor Fiber?
+        NO: on 2024-07-14 the number is in Birch Hill, OR, but the destination is in Cedar Valley, OR.
+          Number's rate center: Alder Creek, OR
+            absorbed into Birch Hill, OR on 2019-03-01
+          Destination: Cedar Valley, OR (no consolidation applies)
+
+        Number:
+
+        """,
+    }
+  })
+}
+
+test "part of an alias, or a center's alias, is no carrier" with scenarios {
+  with_aliases(() => {
+    typed = each("Quick", "Old Quarry")
+    expect run_command("ref", input: "503-555-0142\n{typed}\nDALE JCT\n2027-01-07\n")
+      == CommandResult {
+        exit_code: 1,
+        stderr: "porting-desk: stopped at a mistake on line 2\n",
+        stdout: """
+          Number:
+            503-555-0142 is in Alder Creek, OR
+          Losing carrier:
+            Nothing matches "{typed}".
+
+          """,
+      }
+  })
+}

@@ -82,6 +82,11 @@ pub fn Names.identify(self, written: Str) -> Str? {
   @all[try (@positions.get(key) else @alias_positions.get(key))]
 }
 
+// Finds a whole alias that isn't a listed name too, and returns the name that it means.
+pub fn Names.find_alias(self, written: Str) -> Str? {
+  if @find(written) is none { @identify(written) } else { none }
+}
+
 // The names that have the letters of each typed word in order, best first.
 pub fn Names.matches(self, typed: Str) -> List<Text> {
   claim every name in result { @all.has(name) }
@@ -102,17 +107,24 @@ pub fn Names.interpret(self, typed: Str) -> Meaning {
   }
 
   // No name is taken because a typed word, such as a state, happens to be inside another word.
-  claim if result is :certain(name) and @find(typed) is none { is_no_coincidence(name, typed) }
+  claim if result is :certain(name) and @identify(typed) is none { is_no_coincidence(name, typed) }
 
   // A town and its state are never taken for a name that doesn't begin with them.
   claim if result is :certain(name) and text_search.fold(typed).has(',') {
     is_same_name(name, typed) or text_search.fold(name).starts_with(text_search.fold(typed))
   }
 
-  // A whole name is always taken. A partial one is taken exactly when it has a lone match that's
-  // clear, and otherwise the agent is offered all of its matches.
+  // A whole name is always taken. So is a whole alias, unless the rule above has the desk ask
+  // first. A partial name is taken exactly when it has a lone match that's clear, and otherwise the
+  // agent is offered all of its matches.
   claim if @find(typed) is some(whole) {
     result == :certain(whole)
+  } else if @identify(typed) is some(meant) {
+    if text_search.fold(typed).has(',') and not is_clear(meant, typed) {
+      result is :one_of(offered) and offered == [meant]
+    } else {
+      result == :certain(meant)
+    }
   } else {
     match result {
       :certain(name) => @matches(typed) == [name] and is_clear(name, typed)
@@ -123,6 +135,12 @@ pub fn Names.interpret(self, typed: Str) -> Meaning {
   }
 
   if @find(typed) is some(name) { return :certain(name) }
+  if @find_alias(typed) is some(name) {
+    // "Salem, OR" may be meant as a town of its own, even if it's an alias of West Salem, OR.
+    must_ask = text_search.fold(typed).has(',') and not is_clear_match(name, typed)
+    return if must_ask { :one_of([name]) } else { :certain(name) }
+  }
+
   matches = @matches(typed)
   match matches {
     [] => :unknown

@@ -94,6 +94,32 @@ test "a part is found as the list spells it, whatever its characters" {
   }
 }
 
+fn with_alias(take names: Names, alias: Str, name: Str) -> Names {
+  var known = names
+  position = known.all.find_where(listed => listed == name) else panic("a test's names are listed")
+  expect known.add_alias(alias, position)
+  known
+}
+
+test "a whole alias is taken, even if it's part of other names" {
+  alias = each("SLT STE MR", "Portland", "sale", "canon")
+  expect with_alias(centers(), alias, "Portland, ME").interpret(alias.lower_ascii())
+    == :certain("Portland, ME")
+}
+
+test "what's nearly an alias finds only what it would without it" {
+  typed = each("Old", "quarry", "old  quarry", "quarry old", "Óld Quarry", "ol", "o")
+  expect with_alias(centers(), "Old Quarry", "Salem").interpret(typed) == centers().interpret(typed)
+}
+
+test "an alias with a comma is only offered, unless it begins its name" {
+  names = names_of(["West Salem, OR", "Portland, OR", "Acme, Inc."])
+  alias = each("Salem, OR", "Salem， OR", "Portland, O")
+  expect with_alias(names, alias, "West Salem, OR").interpret(alias) == :one_of(["West Salem, OR"])
+  expect with_alias(names, "ACME, INC", "Acme, Inc.").interpret("acme, inc")
+    == :certain("Acme, Inc.")
+}
+
 type Letter = a | b | c
 
 fn spell(letters: [Letter]) -> Text { letters.map(letter => letter.name).join("") }
@@ -174,9 +200,16 @@ fn begin_different_words(typed: [Str], own: [Str]) -> Bool {
   false
 }
 
+data Alias { written: Text, name: Text }
+
 // A slow model of the rules in NOTES.md, for lower-case ASCII. It lists matches alphabetically.
-fn model_meaning(listed: [Text], typed: Str) -> Meaning {
+fn model_meaning(listed: [Text], aliases: [Alias], typed: Str) -> Meaning {
   if listed.any(name => name == typed) { return :certain(typed) }
+  if aliases.first_where(alias => alias.written == typed) is some(alias) {
+    if typed.has(',') and not alias.name.starts_with(typed) { return :one_of([alias.name]) }
+    return :certain(alias.name)
+  }
+
   words = typed.words().list()
   matching = listed.filter(name => words.all(word => has_letters_in_order(name, word))).sorted()
   if matching.is_empty() { return :unknown }
@@ -190,10 +223,10 @@ fn model_meaning(listed: [Text], typed: Str) -> Meaning {
   if is_taken { :certain(only) } else { :one_of(matching) }
 }
 
-fn expect_model_meaning(names: Names, typed: Str) {
+fn expect_model_meaning(names: Names, typed: Str, aliases: [Alias] = []) {
   var meaning = names.interpret(typed.upper_ascii())
   if edit meaning is :one_of(matches) { matches.sort() }
-  expect meaning == model_meaning(names.all, typed)
+  expect meaning == model_meaning(names.all, aliases, typed)
 }
 
 test "what's typed means what a plain search says" (listed: List<Phrase>, typed: Phrase) {
@@ -206,6 +239,27 @@ test "it does with commas too" (listed: List<(Phrase, Word)>, town: Phrase, stat
   var names = Names()
   for (phrase, word) in listed { _ = names.add("{spell_phrase(phrase)}, {spell(word)}") }
   expect_model_meaning(names, "{spell_phrase(town)}{each(", ", ",", " ")}{spell(state)}")
+}
+
+test "it does with aliases too" (rows: List<(Phrase, List<Phrase>)>, typed: Phrase) {
+  space = each(" ", ", ")
+  var names = Names(), aliases = List<Alias>()
+  for (phrase, _) in rows {
+    _ = names.add(spell_phrase(phrase).replace_first(" ", space))
+  }
+
+  for position, name in copy names.all {
+    for phrase in rows[position].1 {
+      written = spell_phrase(phrase).replace_first(" ", space)
+      is_taken = (written != name and names.all.has(written))
+        or aliases.any(other => other.written == written and other.name != name)
+      expect names.add_alias(written, position) == not is_taken
+      if not is_taken { aliases.push(Alias { written, name }) }
+    }
+  }
+
+  expect_model_meaning(names, spell_phrase(typed).replace_first(" ", space), aliases)
+  for alias in aliases.first_items(5) { expect_model_meaning(names, alias.written, aliases) }
 }
 
 // fuzzy searches a list of 256 names or more with other code than it does a short one.
