@@ -133,8 +133,8 @@ pub fn Desk.completions(self, line: Str) -> List<Text> {
   spec heard = unicode.trim(line)
   claim match @stage {
     _ if @is_choice(heard) => result.is_empty()
-    :origin(_) | :destination(_, _, _) => offers_all(result, @reference.centers.matches(heard))
-    :carrier(_, _) => offers_all(result, @reference.carriers.matches(heard))
+    :origin(_) | :destination(_, _, _) => offers_all(result, @reference.centers, heard)
+    :carrier(_, _) => offers_all(result, @reference.carriers, heard)
     :number | :port_date(_, _, _, _) => result.is_empty()
   }
 
@@ -146,6 +146,12 @@ pub fn Desk.completions(self, line: Str) -> List<Text> {
 
   typed = unicode.trim(line)
   if @is_choice(typed) or @stage is :number | :port_date(_, _, _, _) { return [] }
+  if @names().find_alias(typed) is some(name) {
+    // A name that's all digits would choose from the list, once it was filled in.
+    may_fill_in = @names().interpret(typed) is :certain(_) and not @is_choice(name)
+    return if may_fill_in { [name] } else { [name, ""] }
+  }
+
   matches = @names().matches(typed)
   match matches {
     [] => []
@@ -157,7 +163,13 @@ pub fn Desk.completions(self, line: Str) -> List<Text> {
   }
 }
 
-spec fn offers_all(completions: [Text], matches: [Text]) -> Bool {
+// A whole alias offers its listed name, and anything else offers all of its matches.
+spec fn offers_all(completions: [Text], names: Names, typed: Str) -> Bool {
+  if names.find_alias(typed) is some(name) {
+    return completions == [name] or completions == [name, ""]
+  }
+
+  matches = names.matches(typed)
   completions == matches or completions == matches + [""]
 }
 

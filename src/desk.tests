@@ -152,6 +152,22 @@ test "digits are an alias only while no list is in force" {
   expect desk.hear("2").lines == ["  {name}"]
 }
 
+test "Tab offers an alias's listed name, and nothing more for part of an alias" {
+  desk = desk_with_aliases()
+  expect desk.completions(each(" old quarry ", "fall")) == ["Birch Hill"]
+  expect desk.completions("old q").is_empty()
+  expect desk.completions("fal") == ["Birch Falls"]
+  expect desk.completions("falls, or") == ["Birch Falls", ""]
+  expect desk.completions("ash") == ["Ash", "Ashby", ""]
+}
+
+test "Tab doesn't turn an alias into a number from the list" {
+  var desk = desk_with_aliases()
+  expect desk.completions("one") == ["1"]
+  _ = desk.hear("birch")
+  expect desk.completions("one") == ["1", ""] and desk.completions("2").is_empty()
+}
+
 // Its rate centers are Zone 10, Zone 11 and so on, and none lists a prefix.
 fn desk_with_zones(count: Size) -> Desk {
   var zones = "name,prefixes\n"
@@ -240,6 +256,20 @@ test "one Tab never changes what Enter does" (endings: List<Strokes>, strokes: S
   typed = spell(strokes)
   var after_tab = copy desk
   expect after_tab.hear(desk.line_after_tab(typed)) == desk.hear(typed)
+}
+
+test "nor does it with aliases" (strokes: Strokes, has_comma: Bool) {
+  alias = "{spell(strokes).trim()}{if has_comma { "," } else { "" }}"
+  owner = each(0..3)
+  var rate_centers = "name,prefixes,aliases\n"
+  for at, name in ["AaBa", "AaB, 1", "1111"] {
+    rate_centers.add("\"{name}\",,\"{if at == owner { alias } else { "" }}\"\n")
+  }
+
+  var desk = new_desk(rate_centers, "")
+  _ = desk.talk(["503-555-0142", each("", "aa")])
+  var after_tab = copy desk
+  expect after_tab.hear(desk.line_after_tab(alias)) == desk.hear(alias)
 }
 
 type Digit = Int where 0 <= it <= 4

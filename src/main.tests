@@ -1367,3 +1367,17 @@ test "part of an alias, or a center's alias, is no carrier" with scenarios {
       }
   })
 }
+
+test "Tab fills in an alias's listed name, unless Enter would ask about it" with scenarios {
+  with_aliases(() => {
+    replace_in_file("ref/rate_centers.csv", "Cañon Quay", `"Quay, WA"`)
+    process = start_at_terminal()
+    press(process, "503-555-0142\rquickline\t", "Losing carrier: Harbor Fiber")
+    press(process, "\r", "Destination:")
+    press(
+      process,
+      "quay, wa\t\r",
+      "quay, wa\n  1. Elk Harbor, WA\nDestination (a number from the list, or a name):",
+    )
+  })
+}
