@@ -1381,3 +1381,50 @@ test "Tab fills in an alias's listed name, unless Enter would ask about it" with
     )
   })
 }
+
+// Gives each of write_reference's centers two aliases. A carrier has one of them too.
+fn write_aliases() {
+  centers = Center.all.map(center => {
+    "{center.name},503-20{Int(center)},Old {center.name}; Was {center.name}\n"
+  })
+
+  write_file("ref/rate_centers.csv", "name,prefixes,aliases\n{centers.join("")}")
+  write_file("ref/carriers.csv", "name,aliases\nAcme Wireless,Was a\nAcme Telephone,Was b\n")
+}
+
+// Puts an alias in place of each line or cell that gives a center or the carrier.
+fn by_aliases(text: Str) -> Text {
+  text.lines().map(line => line.split(',').map(cell => alias_for(cell)).join(",") + "\n").join("")
+}
+
+fn alias_for(cell: Str) -> Text {
+  if cell is "wire" | "acme wireless" { return "was a" }
+  if Center.from_name(cell.lower_ascii()) is some(center) { "WAS {center.name}" } else { cell }
+}
+
+test "requests by alias get what their listed names get from files without aliases" (
+  drawn: List<Drawn>,
+  requests: Requests,
+) with scenarios {
+  with_desk(() => {
+    rows = without_cycles(rows_of(drawn))
+    write_reference(rows)
+    input = requests.map(request => model_request(rows, request).0).join("")
+    by_names = run_command("ref", input: input)
+    write_aliases()
+    expect by_aliases(input).contains("was a\nWAS ")
+    expect run_command("ref", input: by_aliases(input)) == by_names
+    expect run_command("ref", input: input) == by_names
+  })
+}
+
+test "so do orders" (drawn: List<Drawn>, file: OrderRows) with scenarios {
+  with_desk(() => {
+    write_reference(without_cycles(rows_of(drawn)))
+    text = orders_header + file.map(row => row.written()).join("")
+    by_names = run_orders(text)
+    write_aliases()
+    expect by_aliases(text) != text
+    expect run_orders(by_aliases(text)) == by_names and run_orders(text) == by_names
+  })
+}
