@@ -97,6 +97,13 @@ pub fn Desk.hear(edit self, line: Str) -> Reply {
     }
   }
 
+  // An alias settles just what its listed name would, or else offers only that name.
+  claim every name: Text {
+    if before.is_answered_by(heard, name) {
+      @has_settled(before, name, result.lines) or (@stage == before.stage and @offered == [name])
+    }
+  }
+
   // Every mistake is reported as one, and nothing else is. It leaves the request as it was.
   claim result.is_mistake == before.is_mistake(heard)
   claim if result.is_mistake { identical(self, before) }
@@ -251,6 +258,15 @@ spec fn Desk.follows_name(self, before: Desk, typed: Str, reply: [Text]) -> Bool
     :certain(name) => @has_settled(before, name, reply)
     :one_of(matches) => @stage == before.stage and @is_offering(matches, reply)
     :unknown => @stage == before.stage and @offered == before.offered
+  }
+}
+
+// What's typed is the whole of the name or of one of its aliases, and answers the open question.
+spec fn Desk.is_answered_by(self, typed: Str, name: Str) -> Bool {
+  not typed.is_empty() and not @is_choice(typed) and match @stage {
+    :origin(_) | :destination(_, _, _) => @reference.centers.means(typed, name)
+    :carrier(_, _) => @reference.carriers.means(typed, name)
+    :number | :port_date(_, _, _, _) => false
   }
 }
 

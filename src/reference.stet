@@ -34,12 +34,12 @@ pub fn Reference.parse(rate_centers: Str, carriers: Str, consolidations: Str) ->
   // What's loaded is just what the rows of the files say.
   claim if succeeds and read_rows(:rate_centers, rate_centers) returns rows {
     are_names_of(result.centers, rows)
-      and are_meanings_of(result.centers, rows)
+      and are_aliases_of(result.centers, rows)
       and are_prefixes_of(result.centers_by_prefix, rows)
   }
 
   claim if succeeds and read_rows(:carriers, carriers) returns rows {
-    are_names_of(result.carriers, rows) and are_meanings_of(result.carriers, rows)
+    are_names_of(result.carriers, rows) and are_aliases_of(result.carriers, rows)
   }
 
   claim if succeeds and read_rows(:consolidations, consolidations) returns rows {
@@ -98,23 +98,40 @@ spec fn are_names_of(names: Names, rows: [Row]) -> Bool {
   names.all.size == rows.size and every at, row in rows { names.all[at] == row.cell(0) }
 }
 
-spec fn Row.is_called(self, written: Str) -> Bool {
-  is_same_name(written, @cell(0)) or any alias in @aliases { is_same_name(written, alias) }
+spec fn Row.has_alias(self, written: Str) -> Bool {
+  any alias in @aliases { is_same_name(written, alias) }
 }
 
-// A row's name and its aliases all mean that row's name, and nothing else means anything.
-spec fn are_meanings_of(names: Names, rows: [Row]) -> Bool {
-  every written: Text, name: Text {
-    names.means(written, name) == any row in rows { row.is_called(written) and name == row.cell(0) }
+// Each of a row's aliases means that row's name.
+spec fn has_aliases_of(names: Names, rows: [Row]) -> Bool {
+  every row in rows {
+    every alias in row.aliases { names.means(alias, row.cell(0)) }
   }
 }
 
+// Nothing means a name but that name and the aliases in its row.
+spec fn has_only_aliases_of(names: Names, rows: [Row]) -> Bool {
+  every written: Text, name: Text {
+    if names.means(written, name) {
+      is_same_name(written, name)
+        or any row in rows { name == row.cell(0) and row.has_alias(written) }
+    }
+  }
+}
+
+spec fn are_aliases_of(names: Names, rows: [Row]) -> Bool {
+  has_aliases_of(names, rows) and has_only_aliases_of(names, rows)
+}
+
 fn read_names(file: File, rows: [Row]) -> Names {
-  claim if succeeds { are_names_of(result, rows) and are_meanings_of(result, rows) }
+  claim if succeeds { are_names_of(result, rows) }
+  claim if succeeds { are_aliases_of(result, rows) }
 
   if rows.is_empty() { fail BadFile { file, problem: "it lists no names" } }
   var names = Names()
   for row in rows {
+    invariant names.has_no_aliases()
+
     name = row.cells[0]
     if name.is_empty() { fail row.error("the name is blank") }
 
@@ -127,13 +144,55 @@ fn read_names(file: File, rows: [Row]) -> Names {
   }
 
   // These come last, so that an alias is checked against the names in later rows too.
-  for position, row in rows { add_aliases(edit names, row, position) }
+  for position, row in rows {
+    invariant are_names_of(names, rows)
+    invariant has_aliases_of(names, rows[..position])
+    invariant has_only_aliases_of(names, rows)
+
+    spec before = names
+    add_aliases(edit names, row, position)
+    prove names.all[position] == row.cell(0)
+    prove every alias in row.aliases { names.means(alias, row.cell(0)) }
+    prove every done in rows[..position] {
+      every alias in done.aliases { before.means(alias, done.cell(0)) }
+    }
+
+    prove has_aliases_of(names, rows[..position])
+  }
 
   names
 }
 
 fn add_aliases(edit names: Names, row: Row, position: Size) {
-  for alias in row.aliases {
+  require position < names.all.size
+  claim names.all == old names.all
+  claim if succeeds {
+    every alias in row.aliases { names.means(alias, names.all[position]) }
+  }
+
+  claim every written: Text, name: Text {
+    if (old names).means(written, name) { names.means(written, name) }
+  }
+
+  claim every written: Text, name: Text {
+    if names.means(written, name) {
+      (old names).means(written, name) or (name == names.all[position] and row.has_alias(written))
+    }
+  }
+
+  for at, alias in row.aliases {
+    invariant names.all == old names.all
+    invariant every done in row.aliases[..at] { names.means(done, names.all[position]) }
+    invariant every written: Text, name: Text {
+      if (old names).means(written, name) { names.means(written, name) }
+    }
+
+    invariant every written: Text, name: Text {
+      if names.means(written, name) {
+        (old names).means(written, name) or (name == names.all[position] and row.has_alias(written))
+      }
+    }
+
     if printf.replace_control_chars(alias) != alias {
       fail row.error("an alias has a control character")
     }
