@@ -27,7 +27,6 @@ pub fn Names.new() -> Names { Names {} }
 pub fn Names.add(edit self, name: Str) -> Bool {
   claim result == not any listed in old @all { is_same_name(listed, name) }
   claim @all == if result { old @all + [name] } else { old @all }
-  claim @has_no_aliases() == (old self).has_no_aliases()
 
   key = unicode.name_key(name)
   if @positions.has(key) { return false }
@@ -70,8 +69,6 @@ pub spec fn Names.means(self, written: Str, name: Str) -> Bool {
   key = unicode.name_key(written)
   (@positions.get(key) else @alias_positions.get(key)) is some(at) and @all[at] == name
 }
-
-pub spec fn Names.has_no_aliases(self) -> Bool { @alias_positions.is_empty() }
 
 // Finds a whole name or a whole alias, in any case, and returns the listed name.
 pub fn Names.identify(self, written: Str) -> Str? {

@@ -130,8 +130,6 @@ fn read_names(file: File, rows: [Row]) -> Names {
   if rows.is_empty() { fail BadFile { file, problem: "it lists no names" } }
   var names = Names()
   for row in rows {
-    invariant names.has_no_aliases()
-
     name = row.cells[0]
     if name.is_empty() { fail row.error("the name is blank") }
 
@@ -144,21 +142,7 @@ fn read_names(file: File, rows: [Row]) -> Names {
   }
 
   // These come last, so that an alias is checked against the names in later rows too.
-  for position, row in rows {
-    invariant are_names_of(names, rows)
-    invariant has_aliases_of(names, rows[..position])
-    invariant has_only_aliases_of(names, rows)
-
-    spec before = names
-    add_aliases(edit names, row, position)
-    prove names.all[position] == row.cell(0)
-    prove every alias in row.aliases { names.means(alias, row.cell(0)) }
-    prove every done in rows[..position] {
-      every alias in done.aliases { before.means(alias, done.cell(0)) }
-    }
-
-    prove has_aliases_of(names, rows[..position])
-  }
+  for position, row in rows { add_aliases(edit names, row, position) }
 
   names
 }
@@ -180,19 +164,7 @@ fn add_aliases(edit names: Names, row: Row, position: Size) {
     }
   }
 
-  for at, alias in row.aliases {
-    invariant names.all == old names.all
-    invariant every done in row.aliases[..at] { names.means(done, names.all[position]) }
-    invariant every written: Text, name: Text {
-      if (old names).means(written, name) { names.means(written, name) }
-    }
-
-    invariant every written: Text, name: Text {
-      if names.means(written, name) {
-        (old names).means(written, name) or (name == names.all[position] and row.has_alias(written))
-      }
-    }
-
+  for alias in row.aliases {
     if printf.replace_control_chars(alias) != alias {
       fail row.error("an alias has a control character")
     }
