@@ -1,5 +1,5 @@
-name
-Cascade Telephone
-Cascade Wireless
-Harbor Fiber
-Northwind Mobile
+name,aliases
+Cascade Telephone,Timberline Tel; CASCADE TELCO
+Cascade Wireless,
+Harbor Fiber,Quickline
+Northwind Mobile,
