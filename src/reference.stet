@@ -86,6 +86,7 @@ fn read_rows(file: File, text: Str) -> List<Row> {
 }
 
 fn split_aliases(cell: Str) -> List<Text> {
+  if cell.is_empty() { return [] }  // Most are, and this saves building a list for each.
   cell.split(';').map(part => copy unicode.trim(part)).filter(alias => not alias.is_empty())
 }
 
