@@ -69,3 +69,60 @@ These are rules that you've accepted:
 - **2207 for 2027 is taken,** and turns the NO for 360-555-0100 to Elk Harbor, WA into a YES.
 - **While a list is in force, a full-width `３` takes Level 3.**
 - **An order called `=1+1` is printed as it is,** for a spreadsheet to run.
+
+## 2027-01-07, a second review, of e8a80d9
+
+I looked where the review above didn't, and found no new bug. The code hasn't changed since, so its two
+bugs are still open.
+
+### What I tried
+
+- 5,000 sets of files without aliases, most with a stray or missing byte or a repeated row, against a
+  build from before aliases (d918693). Scripts and orders gave the same output, errors and exit codes.
+- 26,195 Unicode characters, each in a name. In an order, every name was found in either case and with its
+  accents encoded either way, but for Turkish `ı` written as `I`. At the prompt, each was found from its
+  beginning as it's listed. In capitals, 709 rare letters weren't, and took no other name.
+- 9,675 partial names against a plain search, in lists of up to 900 names, with punctuation and names of
+  over 200 bytes. No match was missed, and no name was taken from among several.
+- A real terminal: Up, Ctrl-R, Alt-Enter, Shift-Tab, Ctrl-Z, a signal during a question, Tab on 200,000
+  names, and output sent to a file or through `tee`.
+- The command line's forms, odd names for the folder and the file, closed input, a slow reader, a script
+  that arrives a byte at a time, a line of 50 MB, and signals during a run of orders.
+- Files as people and spreadsheets write them: ditto marks, merged cells, blank or repeated headings,
+  short rows, other encodings and line endings, and oddly written numbers.
+
+### For the owner to decide
+
+I saw each of these, and none is listed above. None breaks a rule, but each could hurt a user. The worst
+come first.
+
+- **Up recalls a list's number, which then takes another name.** With three Cascade carriers and Level 3
+  listed, choose a Cascade by `cascade` and `3`. In the next request, Up and Enter take Level 3. In the
+  same way, a `1` that chose Salem, OR took Portland Zone 1, OR, and the answer was about that center.
+  Should Up recall the name that was chosen?
+- **Two ditto marks can hide a row, and make its order YES.** The two `"` below are read as one quoted
+  cell. The third row, which is a NO, gets no result, the order is YES, and the run exits with 0. It's
+  well-formed CSV, and a spreadsheet wouldn't write it, but a person might.
+
+      order,numbers,carrier,destination,port_date,notes
+      A,541-555-0100,Quickline,DALE JCT,2027-02-01,rush
+      A,541-555-0101,Quickline,DALE JCT,2027-02-01,"
+      A,360-555-0142,Quickline,DALE JCT,2027-02-01,"
+
+- **An order that's named only on its first row is YES on that row alone,** as when a spreadsheet's cells
+  are merged. The rows below it are ERRORs with no order, and the run exits with 1, but someone who looks
+  the order up by its name sees only YES.
+- **With `--orders` given twice, only the last file is checked,** with no warning. The first had a NO and
+  an ERROR, and the run exited with 0.
+- **Typed punctuation can rule out the town that was meant.** With St Paul, MN and St. Paul, NE listed,
+  `St. Paul` takes the one in NE without asking.
+- **Part of an alias can take another center.** With `Old Quarry, OR` as an alias of Cedar Valley, OR,
+  and Old Quarry Road, WA listed, `old quarry` takes the latter without asking.
+- **Any ten digits are a number, wherever the punctuation falls.** `234-5600-699`, a range that lacks its
+  area code, is read as the one number 234-560-0699. `541555010.0`, which is a digit short, gets YES as
+  541-555-0100.
+- **Keeping a log with `tmp/main sample | tee log` garbles the screen.** In 15 of 20 tries, the answer's
+  lines stepped across the window, each beginning where the last one ended. No text was lost.
+  `2>&1 | tee log` is readable, but has no line editor.
+- **A harmless slip refuses a whole orders file,** with exit 2 and its line's number. A last line of just
+  spaces does it, and so do two `notes` columns, though README.md says that other columns are ignored.
