@@ -79,6 +79,8 @@
   twice, a blank or repeated name, a control character in a name or an alias, an alias that's another
   row's name or alias, or a consolidation that gives an unlisted center or an alias. There has to be at
   least one rate center and one carrier.
+- In the rule on ditto marks, spaces are all that's trimmed from a cell, such as tabs and no-break spaces.
+  A line ends at LF or CR LF, so a CR by itself is a space there.
 - History lasts for one run, and nothing is written to disk.
 - In an orders file, a range's `to` may be in any case, and needs no spaces around it. A short second end
   is exactly four digits, with no punctuation.

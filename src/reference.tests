@@ -64,8 +64,18 @@ test "each cell comes back as it was written, but for the space around it" (
   // The columns that are ignored have names that are close to the real ones.
   writer.write_row(["old name", "name (old)", "prefixes", "nam", "name"])
   for (name, prefixes) in odd + cells { writer.write_row([name, "x", prefixes, "y", name]) }
-  expect read_rows(:rate_centers, writer.take_text()).map(found => copy found.cells)
-    == (odd + cells).map(((name, prefixes)) => trimmed([name, prefixes]))
+  text = writer.take_text()
+  if cells.any(((name, prefixes)) => looks_like_dittos(name) or looks_like_dittos(prefixes)) {
+    expect read_rows(:rate_centers, text) fails BadFile { file: :rate_centers, .. }
+  } else {
+    expect read_rows(:rate_centers, text).map(found => copy found.cells)
+      == (odd + cells).map(((name, prefixes)) => trimmed([name, prefixes]))
+  }
+}
+
+fn looks_like_dittos(cell: Str) -> Bool {
+  cell.has('\n')
+    and cell.char_list().first_where(c => c == '\n' or not c.is_space()) is some(',' | '\n')
 }
 
 fn trimmed(cells: [Str]) -> List<Text> { cells.map(cell => copy unicode.trim(cell)) }
