@@ -1507,3 +1507,48 @@ test "other notes are read, with their line breaks, commas and quoted ditto mark
     expect run_orders(file) == printing_results(printed, exit_code: 1)
   })
 }
+
+const up = "\u{1b}[A"
+
+// Each of these is a rate center and a carrier. Digits alone can find some of them.
+fn with_numbered_names(scene: fn()) {
+  names = ["Salem, OR", "Salem, MA", "Portland Zone 1, OR", "Peña 7", "2"]
+  rows = names.map(name => "\"{name}\",\n").join("")
+  with_desk(() => {
+    write_file("ref/rate_centers.csv", "name,prefixes\n{rows}")
+    write_file("ref/carriers.csv", "name,aliases\n{rows}Acme,\"Salem, Inc.\"\n")
+    write_file("ref/consolidations.csv", "absorbed,into,effective\n")
+    scene()
+  })
+}
+
+// The lines of one request for those files, which passes through every question.
+const whole_request: List<Text> = ["212-555-0100", "Peña 7", "Acme", "Peña 7", "2027-02-01"]
+
+// A question that asks for a name: how many of those lines come before it, and its label.
+fn each_name_question() -> (Size, Str) {
+  each((1, "Number's rate center"), (2, "Losing carrier"), (3, "Destination"))
+}
+
+test "Up recalls the name that digits chose" with scenarios {
+  with_numbered_names(() => {
+    (done, label) = each_name_question()
+    process = start_at_terminal()
+    press(process, entered(whole_request[..done], "\r") + "salem\r", "or a name):")
+    expect screen(process).contains("  1. Salem, OR\n")
+    press(process, "1\r" + entered(whole_request[done + 1..], "\r"), "applies)\n\nNumber:")
+    press(process, entered(whole_request[..done], "\r") + up, "{label}: Salem, OR")
+    press(process, "\r", "  Salem, OR\n{Question.all[done + 1].label}:")
+  })
+}
+
+test "Up skips digits that the list didn't have, and recalls the rest as it was typed"
+    with scenarios {
+  with_numbered_names(() => {
+    (done, label) = each_name_question()
+    process = start_at_terminal()
+    asking = "{label} (a number from the list, or a name):"
+    press(process, entered(whole_request[..done], "\r") + "9\r SALEM\r7\r3x\r0\r", "0.\n{asking}")
+    for recalled in ["3x", " SALEM", "9"] { press(process, up, "{asking} {recalled}") }
+  })
+}
