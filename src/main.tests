@@ -1,4 +1,5 @@
 // These tests run the real main on a simulated machine.
+import tasks
 import extra/tui
 import server/scenarios {
   HostProcess, CommandResult, becomes_true, main_host, run_command, start_command, write_file,
@@ -1550,5 +1551,51 @@ test "Up skips digits that the list didn't have, and recalls the rest as it was 
     asking = "{label} (a number from the list, or a name):"
     press(process, entered(whole_request[..done], "\r") + "9\r SALEM\r7\r3x\r0\r", "0.\n{asking}")
     for recalled in ["3x", " SALEM", "9"] { press(process, up, "{asking} {recalled}") }
+  })
+}
+
+// What these keys do among the numbered names depends on the list that's in force, if there is one.
+table Entry  | keys: Str {
+  several    | "salem"
+  every_name | "e"
+  with_comma | "salem, inc."
+  first      | "1"
+  second     | "2"
+  padded     | " 02 "
+  beyond     | "7"
+  full_width | "２"
+  completed  | "zone\t"
+  stepped    | "salem\t\t\r"
+  slip       | "3x"
+}
+
+type Entries = List<Entry> where it.size <= 4
+
+// Presses the keys and Enter, and returns the name that's echoed, unless the question is repeated.
+fn name_taken(process: HostProcess, label: Str, keys: Str) -> Text? {
+  process.type_text("{keys}\r")
+  _ = tasks.sleep(1s)
+  shown = screen(process)
+  [.., echo, question] = shown.trim_end().lines() else panic("a reply and a question are shown")
+  if question.starts_with(label) { none } else { echo.trim() }
+}
+
+test "however a name was taken, Up and Enter take it again in the next request" (entries: Entries)
+    with scenarios {
+  with_numbered_names(() => {
+    (done, label) = each_name_question()
+    process = start_at_terminal()
+    press(process, entered(whole_request[..done], "\r"), "{label}:")
+
+    // The last two take a name, if the others haven't.
+    for entry in entries + [Entry.several, Entry.first] {
+      name = name_taken(process, label, entry.keys) else continue
+      press(process, entered(whole_request[done + 1..], "\r"), "applies)\n\nNumber:")
+      press(process, entered(whole_request[..done], "\r"), "{label}:")
+      expect name_taken(process, label, up) == name
+      return
+    }
+
+    panic("no name was taken")
   })
 }
