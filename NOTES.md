@@ -30,6 +30,7 @@
 12. A move is allowed on its `allowed_from` date, and on no earlier one.
 13. A YES or NO reached by an alias is the one that the listed name gives, with the same chains.
 14. Reference files without aliases give just what they'd give if the desk knew nothing of aliases.
+15. If I choose a name from a list, Up and Enter at that question in my next request take that same name.
 
 ## Other rules
 

@@ -180,6 +180,28 @@ spec fn offers_all(completions: [Text], names: Names, typed: Str) -> Bool {
   completions == matches or completions == matches + [""]
 }
 
+// What Up should recall for a line that's about to be heard, if anything. Digits would mean
+// something else once their list is gone, so the name that they choose stands in for them.
+pub fn Desk.history_entry(self, line: Str) -> Text? {
+  spec heard = unicode.trim(line)
+  claim if not @is_choice(heard) {
+    if line.is_blank() { result is none } else { result == line }
+  } else if parsed_int(heard) is some(choice) and 1 <= choice <= @offered.size {
+    result == @offered[choice - 1]
+  } else {
+    result is none
+  }
+
+  // With no list, that name means itself, even if it's all digits or is part of other names.
+  claim if @is_choice(heard) and result is some(name) and @names().interpret(name) returns meaning {
+    meaning == :certain(name)
+  }
+
+  typed = unicode.trim(line)
+  if @is_choice(typed) { return try @chosen(typed) }
+  if line.is_blank() { none } else { line }
+}
+
 // Drops the request that's under way.
 pub fn Desk.cancel(edit self) {
   claim identical(@reference, old @reference) and @stage is :number

@@ -71,7 +71,10 @@ fn serve_terminal(edit desk: Desk) {
 
     match answer {
       :text(typed) => {
-        if not typed.is_blank() and history.last() != typed { history.push(typed) }
+        if desk.history_entry(typed) is some(entry) and history.last() != entry {
+          history.push(entry)
+        }
+
         _ = reply(edit desk, typed)
       }
       :interrupted => {
