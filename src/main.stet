@@ -158,6 +158,11 @@ fn main() -> u8 {
   claim before Desk.hear(_, _) { is_script returned false or has_heard_no_mistake() }
   claim if result == 0 { is_script returned false or has_heard_no_mistake() }
 
+  // Unless it exits with 101, all that it printed has been written.
+  claim if result != 101 {
+    after Console.print(_) returned _ { Stdout.flush returned :done }
+  }
+
   options = cli.read<Options>("porting-desk") catch e { return cli.report(e) }
   reference = load(options.folder.path()) catch e {
     return match e {
