@@ -952,6 +952,18 @@ test "an orders file that can't be read is reported by its name" with scenarios 
   })
 }
 
+test "--orders can't be given twice, in either form, even for the same file" with scenarios {
+  with_desk(() => {
+    write_file("a.csv", "{orders_header}A,503-555-0100,Nobody,Ash,2027-02-01,\n")
+    write_file("b.csv", "{orders_header}A,503-555-0100,Acme Wireless,Ash,2027-02-01,\n")
+    first = "--orders{each(" ", "=")}{each("a.csv", "b.csv")}"
+    second = "--orders{each(" ", "=")}b.csv"
+    refused = run_command(each("ref {first} {second}", "{first} ref {second}"))
+    expect refused.exit_code == 2 and refused.stdout == ""
+    expect refused.stderr.contains("--orders was given twice")
+  })
+}
+
 test "an orders file needs each column but rate_center, once" with scenarios {
   with_desk(() => {
     column = each("order", "numbers", "carrier", "destination", "port_date")
