@@ -31,6 +31,7 @@
 13. A YES or NO reached by an alias is the one that the listed name gives, with the same chains.
 14. Reference files without aliases give just what they'd give if the desk knew nothing of aliases.
 15. If I choose a name from a list, Up and Enter at that question in my next request take that same name.
+16. If a run of orders exits with 0 or 1, it has written every result of the one file that I gave it.
 
 ## Other rules
 

@@ -159,7 +159,7 @@ fn run() -> u8 {
   claim before Desk.hear(_, _) { is_script returned false or has_heard_no_mistake() }
   claim if result == 0 { is_script returned false or has_heard_no_mistake() }
 
-  options = cli.read<Options>("porting-desk") catch e { return cli.report(e) }
+  options = cli.read<Options>("porting-desk", reject_repeats: true) catch e { return cli.report(e) }
   reference = load(options.folder.path()) catch e {
     return match e {
       BadFile(bad) => report_error(2, "{bad.file.file_name}: {bad.problem}")
