@@ -587,6 +587,19 @@ test "Tab doesn't turn a number from the list into another name" with scenarios 
   })
 }
 
+test "nor does it turn a search into a number from the list" with scenarios {
+  with_desk(() => {
+    write_file("ref/carriers.csv", "name\nCascade Telephone\nCascade Wireless\n2\n")
+    process = start_at_terminal()
+    press(
+      process,
+      "503-555-0142\rcascade\r",
+      "2. Cascade Telephone\nLosing carrier (a number from the list, or a name):",
+    )
+    press(process, "２{each("", "\t")}\r", "２\n  2\nDestination:")
+  })
+}
+
 test "a slip leaves the list in force, and the prompt says so" with scenarios {
   with_lookalikes(() => {
     process = start_at_terminal()
