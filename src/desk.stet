@@ -148,6 +148,9 @@ pub fn Desk.completions(self, line: Str) -> List<Text> {
   // The editor fills in a lone completion, so there's one only for a name that Enter would take.
   claim if result.size == 1 { @names().interpret(heard) == :certain(result[0]) }
 
+  // Enter takes that name once it's on the line, too.
+  claim if result.size == 1 { @would_take(result[0], result[0]) }
+
   // It also fills in a beginning that several share, so several always include a blank.
   claim if result.size > 1 { result[result.size - 1].is_empty() }
 
@@ -168,6 +171,11 @@ pub fn Desk.completions(self, line: Str) -> List<Text> {
     // blank shares none, so it lists them.
     else => matches + [""]
   }
+}
+
+// Entering this text settles the name, whether it's read as a number from the list or as a name.
+spec fn Desk.would_take(self, typed: Str, name: Text) -> Bool {
+  if @is_choice(typed) { @chosen(typed) == name } else { @names().find(typed) == name }
 }
 
 // A whole alias offers its listed name, and anything else offers all of its matches.

@@ -258,6 +258,27 @@ test "one Tab never changes what Enter does" (endings: List<Strokes>, strokes: S
   expect after_tab.hear(desk.line_after_tab(typed)) == desk.hear(typed)
 }
 
+// Names may be all digits, and some of these are digits only to a search.
+table Figure | typed: Str {
+  one        | "1"
+  two        | "2"
+  wide_two   | "２"
+  raised_two | "²"
+  space      | " "
+}
+
+type Figures = List<Figure> where 1 <= it.size <= 2
+
+test "nor does it with names that are digits" (drawn: List<Figures>, figures: Figures) {
+  written = drawn.map(name => copy name.map(figure => figure.typed).join("").trim())
+  listed = Set.of(["Ash", "Ashby"] + written.filter(name => not name.is_empty())).keys()
+  var desk = new_desk("name,prefixes\n{listed.join(",\n")},\n", "")
+  _ = desk.talk(["503-555-0142", "wire", each("", "as")])
+  typed = figures.map(figure => figure.typed).join("")
+  var after_tab = copy desk
+  expect after_tab.hear(desk.line_after_tab(typed)) == desk.hear(typed)
+}
+
 test "nor does it with aliases" (strokes: Strokes, has_comma: Bool) {
   alias = "{spell(strokes).trim()}{if has_comma { "," } else { "" }}"
   owner = each(0..3)
