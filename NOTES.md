@@ -32,6 +32,7 @@
 14. Reference files without aliases give just what they'd give if the desk knew nothing of aliases.
 15. If I choose a name from a list, Up and Enter at that question in my next request take that same name.
 16. If a run of orders exits with 0 or 1, it has written every result of the one file that I gave it.
+17. One Tab at the end of the line never changes what Enter does.
 
 ## Other rules
 
@@ -62,11 +63,10 @@
 - A list shows the nine best matches, and how many more there are. While it's in force, the prompt says
   so, the digits 0 to 9 choose from it, and anything else is a new search. A search that finds nothing
   leaves it in force.
-- Tab fills in a name only if Enter would take it. Otherwise it lists the matches, and further Tabs
-  step through them. It leaves a number from the list as it is. Its own list has no numbers, and doesn't
-  replace the one that's in force.
-- For a whole alias, Tab offers just its listed name. It lists that name, and doesn't fill it in, if
-  Enter would ask about the alias, or would read the name as a number from the list.
+- Tab fills in a name only if Enter would take it, and wouldn't then read it as a number from the list.
+  Otherwise it lists the matches, and further Tabs step through them. It leaves a number from the list as
+  it is. Its own list has no numbers, and doesn't replace the one that's in force.
+- For a whole alias, Tab offers just its listed name, which it fills in or lists by the same rule.
 - Numbers are North American: ten digits, perhaps after 1 or +1. Neither the area code nor the
   exchange begins with 0 or 1.
 - Only 0 to 9 are digits, in a number, a range, a date or a choice from a list. So while a list is in

@@ -156,21 +156,25 @@ pub fn Desk.completions(self, line: Str) -> List<Text> {
 
   typed = unicode.trim(line)
   if @is_choice(typed) or @stage is :number | :port_date(_, _, _, _) { return [] }
-  if @names().find_alias(typed) is some(name) {
-    // A name that's all digits would choose from the list, once it was filled in.
-    may_fill_in = @names().interpret(typed) is :certain(_) and not @is_choice(name)
-    return if may_fill_in { [name] } else { [name, ""] }
+  matches: List<Text> = if @names().find_alias(typed) is some(name) {
+    [name]
+  } else {
+    @names().matches(typed)
   }
 
-  matches = @names().matches(typed)
   match matches {
     [] => []
-    [only] if not typed.is_empty() and @names().interpret(typed) == :certain(only) => matches
+    [only] if @may_fill_in(typed, only) => matches
 
     // The editor would also fill in a beginning that they all share, which may be a whole name. A
     // blank shares none, so it lists them.
     else => matches + [""]
   }
+}
+
+// A name that's all digits would choose from the list, once it was filled in.
+fn Desk.may_fill_in(self, typed: Str, name: Text) -> Bool {
+  not typed.is_empty() and @names().interpret(typed) == :certain(name) and not @is_choice(name)
 }
 
 // Entering this text settles the name, whether it's read as a number from the list or as a name.
