@@ -2,15 +2,10 @@
 
 ## Open questions about the spec
 
-- **Should an alias with a comma be taken without asking?** The ticket says that an alias means its
-  center or carrier, but rule 7 outranks it. So at the prompt, `Salem, OR` as an alias of West Salem, OR
-  brings a list of one. An orders file takes it, since nobody types there.
-- **May two centers, or two carriers, share an alias?** For now the file is refused, as it is if an
-  alias is another's listed name, since the alias couldn't mean both. The desk could ask which instead,
-  and an order could get an ERROR.
-- **Should an alias be taken if it's also part of other names?** It is, as a whole name is, since it
-  isn't a partial name under rule 6. So if `PORTLAND` is an alias of Portland, OR, typing it no longer
-  offers Portland, ME.
+- **How should a name that's all digits be entered while a list is in force?** Rule 8 makes digits a choice,
+  however they got onto the line. So if further Tabs step to a carrier called `2`, or Up goes back to it
+  past a search that brought a list, Enter takes the list's second name. One Tab never puts it there, and
+  no list is in force when a question is first asked.
 
 ## Rules that must always hold
 
@@ -44,10 +39,12 @@
 - A rate center can be absorbed into one that's already gone. If A goes into B in 2022, and B went into
   C in 2020, then A resolves to itself until 2022, and to C from then on.
 - A cycle is refused whatever its dates. A rate center absorbed into itself is a cycle.
-- A name or an alias that's typed in full, in any case, is taken even if it's part of another name. As
-  in a name, an alias's accents and inner spaces count. Aliases aren't searched.
+- A name or an alias that's typed in full, in any case, is taken even if it's part of other names.
+  So if `PORTLAND` is an alias of Portland, OR, typing it doesn't offer Portland, ME. As in a name, an
+  alias's accents and inner spaces count. Aliases aren't searched.
 - At the prompt, an alias with a comma is taken only if its listed name begins with it. Otherwise that
-  name is offered as a list of one.
+  name is offered as a list of one. This goes for carriers too. An orders file takes such an alias.
+- A file is refused if two centers, or two carriers, share an alias, or if one is another's listed name.
 - While a list is in force, digits choose from it even if they're an alias.
 - An alias may be repeated in its own cell, or be its own row's name. A center and a carrier may have
   the same alias.
@@ -78,9 +75,8 @@
   and gives no warning.
 - A link among the files can't lead out of their folder.
 - A file is also refused for a missing or repeated column, a bad date or prefix, a prefix that's listed
-  twice, a blank or repeated name, a control character in a name or an alias, an alias that's another
-  row's name or alias, or a consolidation that gives an unlisted center or an alias. There has to be at
-  least one rate center and one carrier.
+  twice, a blank or repeated name, a control character in a name or an alias, or a consolidation that
+  gives an unlisted center or an alias. There has to be at least one rate center and one carrier.
 - In the rule on ditto marks, spaces are all that's trimmed from a cell, such as tabs and no-break spaces.
   A line ends at LF or CR LF, so a CR by itself is a space there.
 - History lasts for one run, and nothing is written to disk.

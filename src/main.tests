@@ -1376,6 +1376,16 @@ test "an alias is taken for the number's rate center, and while a list is in for
   })
 }
 
+test "a carrier's alias with a comma is asked about, as a center's is" with scenarios {
+  with_aliases(() => {
+    replace_in_file("ref/carriers.csv", "Quickline", `"Quickline, Inc."`)
+    asked = run_command("ref", input: "503-555-0142\nquickline, inc.\n1\n").stdout
+    expect asked.ends_with(
+      "  1. Harbor Fiber\nLosing carrier (a number from the list, or a name):\n  Harbor Fiber\nDestination:\n"
+    )
+  })
+}
+
 test "part of an alias, or a center's alias, is no carrier" with scenarios {
   with_aliases(() => {
     typed = each("Quick", "Old Quarry")
