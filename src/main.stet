@@ -11,9 +11,9 @@ import extra/prompt
 import extra/term_ui
 import ./csv_file { Malformed }
 import ./desk { Desk, Question, Reply }
-import ./orders
+import ./orders { Row }
 import ./reference { BadFile, File, Reference }
-import ./results { Checker }
+import ./results { Answer, Checker, Result }
 import ./results_csv
 
 // Says whether a phone number may move to another rate center on a given date.
@@ -121,9 +121,38 @@ fn report_error(exit_code: u8, message: Str) -> u8 {
   io.report(exit_code, "porting-desk: {system.unquoted_line(message)}")
 }
 
+spec fn printed_row(row: Row, found: [Result], order_answer: Answer) -> [u8] {
+  printed_form(found.map(one => results_csv.line(row, one, order_answer)))
+}
+
+spec fn printed_results(checker: Checker, rows: [Row], answers: Map<Text, Answer>) -> [u8] {
+  printed_form([results_csv.header]) + rows.flat_map(row => {
+    printed_row(row, checker.results(row), answers.get(row.order_key()) else :error)
+  })
+}
+
+fn print_row(row: Row, found: [Result], order_answer: Answer) {
+  claim io.printed() == printed_row(row, found, order_answer)
+
+  for at, one in found {
+    invariant io.printed() == printed_row(row, found[..at], order_answer)
+
+    Console.print(results_csv.line(row, one, order_answer))
+  }
+}
+
 // Returns the exit code. The whole file is read before anything is printed.
 fn check_orders(file: cli.File, take reference: Reference) -> u8 {
   claim if result == 2 { Console.print never called }
+
+  // Otherwise it prints every result of every row that was read, in order, and nothing else.
+  claim if result != 2 {
+    any orders.parse(_, _) returned parsed {
+      any Checker.order_answers(used, _) returned found {
+        io.printed() == printed_results(used, parsed, found)
+      }
+    }
+  }
 
   // A result is only written with the answer of its own row's order.
   claim before results_csv.line(row, _, order_answer) {
@@ -140,9 +169,11 @@ fn check_orders(file: cli.File, take reference: Reference) -> u8 {
   checker = Checker(reference)
   answers = checker.order_answers(rows)
   Console.print(results_csv.header)
-  for row in rows {
+  for at, row in rows {
+    invariant io.printed() == printed_results(checker, rows[..at], answers)
+
     order_answer = answers.get(row.order_key()) else panic("every row's order has an answer")
-    for found in checker.results(row) { Console.print(results_csv.line(row, found, order_answer)) }
+    print_row(row, checker.results(row), order_answer)
   }
 
   if answers.any((_, answer) => answer == :error) { 1 } else { 0 }
