@@ -179,17 +179,8 @@ fn check_orders(file: cli.File, take reference: Reference) -> u8 {
   if answers.any((_, answer) => answer == :error) { 1 } else { 0 }
 }
 
-spec fn has_heard_no_mistake() -> Bool {
-  every Desk.hear(_, _) returned said { not said.is_mistake }
-}
-
 // Returns the exit code, for a run whose output is all written.
 fn run() -> u8 {
-  // After a script's mistake, nothing more is asked or answered, and it doesn't exit with 0.
-  claim before Desk.prompt(_) { is_script returned false or has_heard_no_mistake() }
-  claim before Desk.hear(_, _) { is_script returned false or has_heard_no_mistake() }
-  claim if result == 0 { is_script returned false or has_heard_no_mistake() }
-
   options = cli.read<Options>("porting-desk", reject_repeats: true) catch e { return cli.report(e) }
   reference = load(options.folder.path()) catch e {
     return match e {
@@ -212,13 +203,20 @@ fn run() -> u8 {
   0
 }
 
+spec fn has_heard_no_mistake() -> Bool {
+  every Desk.hear(_, _) returned said { not said.is_mistake }
+}
+
 fn main() -> u8 {
+  // After a script's mistake, nothing more is asked or answered, and it doesn't exit with 0.
+  claim before Desk.prompt(_) { is_script returned false or has_heard_no_mistake() }
+  claim before Desk.hear(_, _) { is_script returned false or has_heard_no_mistake() }
+  claim if result == 0 { is_script returned false or has_heard_no_mistake() }
+
   // Unless it exits with 101, all that it printed has been written.
   claim if result != 101 {
     after Console.print(_) returned _ { Stdout.flush returned :done }
   }
-
-  claim result == 101 or run returned result
 
   // The runtime would only report lost output in place of 0. A closed pipe ends the run with 141.
   exit_code = run()
