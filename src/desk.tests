@@ -50,7 +50,7 @@ test "a number with a listed prefix needs no rate center" {
     """
 }
 
-test "otherwise the agent names it, and chooses when there are several matches" {
+test "the agent names an unlisted prefix's rate center, and chooses among several matches" {
   var desk = new_desk()
   expect desk.talk(["212-555-0100", "birch", "2", "acme", "tele", "ash", "2030-01-01"]) == """
     Number: 212-555-0100
@@ -269,7 +269,10 @@ table Figure | typed: Str {
 
 type Figures = List<Figure> where 1 <= it.size <= 2
 
-test "nor does it with names that are digits" (drawn: List<Figures>, figures: Figures) {
+test "one Tab never changes what Enter does with names that are digits" (
+  drawn: List<Figures>,
+  figures: Figures,
+) {
   written = drawn.map(name => copy name.map(figure => figure.typed).join("").trim())
   listed = Set.of(["Ash", "Ashby"] + written.filter(name => not name.is_empty())).keys()
   var desk = new_desk("name,prefixes\n{listed.join(",\n")},\n", "")
@@ -279,7 +282,7 @@ test "nor does it with names that are digits" (drawn: List<Figures>, figures: Fi
   expect after_tab.hear(desk.line_after_tab(typed)) == desk.hear(typed)
 }
 
-test "nor does it with aliases" (strokes: Strokes, has_comma: Bool) {
+test "one Tab never changes what Enter does with an alias" (strokes: Strokes, has_comma: Bool) {
   alias = "{spell(strokes).trim()}{if has_comma { "," } else { "" }}"
   owner = each(0..3)
   var rate_centers = "name,prefixes,aliases\n"

@@ -587,7 +587,7 @@ test "Tab doesn't turn a number from the list into another name" with scenarios 
   })
 }
 
-test "nor does it turn a search into a number from the list" with scenarios {
+test "Tab doesn't turn a search into a number from the list" with scenarios {
   with_desk(() => {
     write_file("ref/carriers.csv", "name\nCascade Telephone\nCascade Wireless\n2\n")
     process = start_at_terminal()
@@ -1312,7 +1312,7 @@ test "a consolidation that gives an alias is refused before any question is aske
   })
 }
 
-test "so is an alias with a control character" with scenarios {
+test "an alias with a control character is refused before any question is asked" with scenarios {
   with_aliases(() => {
     replace_in_file("ref/carriers.csv", "Quickline", "Quick\u{1b}line")
     expect run_command("ref") == refusing("carriers.csv: line 4: an alias has a control character")
@@ -1454,7 +1454,10 @@ test "requests by alias get what their listed names get from files without alias
   })
 }
 
-test "so do orders" (drawn: List<Drawn>, file: OrderRows) with scenarios {
+test "orders by alias get what their listed names get from files without aliases" (
+  drawn: List<Drawn>,
+  file: OrderRows,
+) with scenarios {
   with_desk(() => {
     write_reference(without_cycles(rows_of(drawn)))
     text = orders_header + file.map(row => row.written()).join("")
@@ -1484,7 +1487,8 @@ test "two ditto marks don't hide an order's row" with scenarios {
   })
 }
 
-test "nor do they before other columns, after a real note of two lines" with scenarios {
+test "two ditto marks hide no row before other columns, after a real note of two lines"
+    with scenarios {
   with_aliases(() => {
     file = """
       order,notes,numbers,carrier,destination,port_date
@@ -1524,7 +1528,7 @@ test "two ditto marks don't hide a carrier or a rate center" with scenarios {
   })
 }
 
-test "other notes are read, with their line breaks, commas and quoted ditto marks" with scenarios {
+test "notes are read with their line breaks, commas and quoted ditto marks" with scenarios {
   with_aliases(() => {
     file = [
       "order,numbers,carrier,destination,port_date,notes\n",

@@ -20,7 +20,7 @@ test "a move is allowed from the day that the two chains meet, and both are show
   ]
 }
 
-test "the day before, it's refused, and the later consolidation isn't shown" {
+test "a move is refused the day before its chains meet, and the later consolidation isn't shown" {
   expect decide(valley(), "Ash", "Cedar", date("2024-07-14")).lines() == [
     "NO: on 2024-07-14 the number is in Birch, but the destination is in Cedar.",
     "  Number's rate center: Ash",
@@ -29,7 +29,7 @@ test "the day before, it's refused, and the later consolidation isn't shown" {
   ]
 }
 
-test "every step of the destination's chain is shown too" {
+test "every step of the destination's chain is shown" {
   expect decide(valley(), "Elm", "Ash", date("2024-07-15")).lines() == [
     "NO: on 2024-07-15 the number is in Elm, but the destination is in Cedar.",
     "  Number's rate center: Elm (no consolidation applies)",

@@ -235,13 +235,20 @@ test "what's typed means what a plain search says" (listed: List<Phrase>, typed:
   expect_model_meaning(names, spell_phrase(typed))
 }
 
-test "it does with commas too" (listed: List<(Phrase, Word)>, town: Phrase, state: Word) {
+test "text with a comma means what a plain search says" (
+  listed: List<(Phrase, Word)>,
+  town: Phrase,
+  state: Word,
+) {
   var names = Names()
   for (phrase, word) in listed { _ = names.add("{spell_phrase(phrase)}, {spell(word)}") }
   expect_model_meaning(names, "{spell_phrase(town)}{each(", ", ",", " ")}{spell(state)}")
 }
 
-test "it does with aliases too" (rows: List<(Phrase, List<Phrase>)>, typed: Phrase) {
+test "among names with aliases, what's typed means what a plain search says" (
+  rows: List<(Phrase, List<Phrase>)>,
+  typed: Phrase,
+) {
   space = each(" ", ", ")
   var names = Names(), aliases = List<Alias>()
   for (phrase, _) in rows {
@@ -263,7 +270,7 @@ test "it does with aliases too" (rows: List<(Phrase, List<Phrase>)>, typed: Phra
 }
 
 // fuzzy searches a list of 256 names or more with other code than it does a short one.
-test "it does in a long list too" (typed: Phrase) {
+test "in a long list of names, what's typed means what a plain search says" (typed: Phrase) {
   var names = Names()
   for n in 0..300 {
     digits = n.to_radix(3, 6).replace("0", "a").replace("1", "b").replace("2", "c")
