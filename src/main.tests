@@ -320,17 +320,29 @@ fn write_reference(rows: [Consolidation]) {
   write_file("ref/consolidations.csv", "absorbed,into,effective\n{steps}")
 }
 
-// A slow model of a chain: the center that it ends at, and the lines that show it.
-fn model_chain(rows: [Consolidation], title: Str, start: Center, day: Day) -> (Text, Text) {
-  in_effect = rows.filter(row => row.effective.day <= day)
-  var end: Text = start.name, steps = ""
-  while in_effect.first_where(row => row.absorbed == end) is some(row) {
-    steps.add("    absorbed into {row.into} on {row.effective}\n")
+data ModelChain { start: Text, steps: List<Consolidation>, end: Text }
+
+// A slow model of resolving a center on a day.
+fn model_chain(rows: [Consolidation], start: Center, day: Day) -> ModelChain {
+  var end: Text = start.name, steps = List<Consolidation>()
+  while rows.first_where(row => row.absorbed == end and row.effective.day <= day) is some(row) {
+    steps.push(row)
     end = row.into
   }
 
-  remark = if steps.is_empty() { " (no consolidation applies)" } else { "" }
-  (end, "  {title}: {start.name}{remark}\n{steps}")
+  ModelChain { start: start.name, steps, end }
+}
+
+// As the prompt shows it.
+fn ModelChain.lines(self, title: Str) -> Text {
+  remark = if @steps.is_empty() { " (no consolidation applies)" } else { "" }
+  steps = @steps.map(step => "    absorbed into {step.into} on {step.effective}\n").join("")
+  "  {title}: {@start}{remark}\n{steps}"
+}
+
+// As an order's result shows it.
+fn ModelChain.cell(self) -> Text {
+  @start + @steps.map(step => " > {step.into} on {step.effective}").join("")
 }
 
 // What the agent types for a request, and what the desk should print.
@@ -351,15 +363,16 @@ fn model_request(rows: [Consolidation], request: Request) -> (Text, Text) {
   printed.add("Losing carrier:\n  Acme Wireless\nDestination:\n  {destination.name}\nPort date:\n")
   printed.add("Move {number} to {destination.name}, leaving Acme Wireless?\n")
 
-  (from, from_chain) = model_chain(rows, "Number's rate center", origin, day)
-  (to, to_chain) = model_chain(rows, "Destination", destination, day)
-  answer = if from == to {
-    "YES: on {date} both are in {to}."
+  from = model_chain(rows, origin, day)
+  to = model_chain(rows, destination, day)
+  answer = if from.end == to.end {
+    "YES: on {date} both are in {to.end}."
   } else {
-    "NO: on {date} the number is in {from}, but the destination is in {to}."
+    "NO: on {date} the number is in {from.end}, but the destination is in {to.end}."
   }
 
-  (typed, "{printed}{answer}\n{from_chain}{to_chain}\n")
+  chains = from.lines("Number's rate center") + to.lines("Destination")
+  (typed, "{printed}{answer}\n{chains}\n")
 }
 
 test "a run of requests prints just what a plain model does" (
@@ -446,20 +459,14 @@ test "a cycle is refused before any question is asked" with scenarios {
       "ref/consolidations.csv",
       "absorbed,into,effective\nAsh,Birch Hill,2020-01-01\nBirch Hill,Ash,2030-01-01\n",
     )
-    expect run_command("ref") == CommandResult {
-      exit_code: 2,
-      stderr: "porting-desk: consolidations.csv: there's a cycle: Ash -> Birch Hill -> Ash\n",
-    }
+    expect run_command("ref")
+      == refusing("consolidations.csv: there's a cycle: Ash -> Birch Hill -> Ash")
   })
 }
 
 test "a missing folder or argument is reported" with scenarios {
   with_desk(() => {
-    expect run_command("x") == CommandResult {
-      exit_code: 2,
-      stderr: "porting-desk: \"x/rate_centers.csv\": no such file or folder\n",
-    }
-
+    expect run_command("x") == refusing(`"x/rate_centers.csv": no such file or folder`)
     expect run_command("").exit_code == 2
     expect run_command("--help").stdout.contains("usage: porting-desk")
   })
@@ -469,14 +476,10 @@ test "a file that's missing or isn't UTF-8 is never taken to be empty" with scen
   with_desk(() => {
     path = "ref/{each(File.all).file_name}"
     write_file(path, [0xff])
-    expect run_command("ref")
-      == CommandResult { exit_code: 2, stderr: "porting-desk: \"{path}\": it isn't UTF-8 text\n" }
+    expect run_command("ref") == refusing("\"{path}\": it isn't UTF-8 text")
 
     main_host().edit_disk(disk => { _ = disk.files.swap_remove(path) })
-    expect run_command("ref") == CommandResult {
-      exit_code: 2,
-      stderr: "porting-desk: \"{path}\": no such file or folder\n",
-    }
+    expect run_command("ref") == refusing("\"{path}\": no such file or folder")
   })
 }
 
@@ -943,10 +946,8 @@ test "a file that isn't well-formed gives no results, even for its good rows" wi
       b,503-556-0101,Harbor Fiber
 
       """
-    expect run_orders(file) == CommandResult {
-      exit_code: 2,
-      stderr: "porting-desk: orders.csv: a row has a different number of cells than the header, on line 3\n",
-    }
+    expect run_orders(file)
+      == refusing("orders.csv: a row has a different number of cells than the header, on line 3")
   })
 }
 
@@ -1070,17 +1071,6 @@ fn OrderRow.has_place(self, place: Int) -> Bool {
   @flaw != :numbers and @bounds().0.place() <= place <= @bounds().1.place()
 }
 
-// A slow model of a chain: the center that it ends at, and the cell that shows it.
-fn model_cell(rows: [Consolidation], start: Center, day: Day) -> (Text, Text) {
-  var end: Text = start.name, cell: Text = start.name
-  while rows.first_where(row => row.absorbed == end and row.effective.day <= day) is some(row) {
-    cell.add(" > {row.into} on {row.effective}")
-    end = row.into
-  }
-
-  (end, cell)
-}
-
 // `rest` is the cells that come after the order's answer.
 data ModelResult { bounds: Text, answer: Text, rest: Text }
 
@@ -1122,15 +1112,15 @@ fn model_decision(
   origin: Center,
   bounds: Str,
 ) -> ModelResult {
-  (from, from_cell) = model_cell(rows, origin, row.day)
-  (to, to_cell) = model_cell(rows, row.destination, row.day)
-  chains = "{from_cell},{to_cell},"
-  if from == to {
+  from = model_chain(rows, origin, row.day)
+  to = model_chain(rows, row.destination, row.day)
+  chains = "{from.cell()},{to.cell()},"
+  if from.end == to.end {
     return ModelResult { bounds, answer: "YES", rest: ",{chains}" }
   }
 
   for day in row.day + 1..=5 {
-    if model_cell(rows, origin, day).0 == model_cell(rows, row.destination, day).0 {
+    if model_chain(rows, origin, day).end == model_chain(rows, row.destination, day).end {
       return ModelResult { bounds, answer: "NO", rest: "{january(day)},{chains}" }
     }
   }
