@@ -634,20 +634,34 @@ test "Ctrl-C drops the request and its list, and each question has its own histo
   })
 }
 
-// The lines of one request, which passes through every question, with and without a list.
+// The lines of one request, which passes through every question. Each name takes two of them: a
+// search that brings a list, and a choice from it.
 const long_request: List<Text> = [
   "212-555-0100", "birch", "1", "acme", "1", "hill", "1", "2024-07-15",
 ]
 
+// A question that asks for a name, the one after it, and how many of those lines come before it.
+table NameQuestion | label: Str             | next_label: Str  | done: Size {
+  origin           | "Number's rate center" | "Losing carrier" | 1
+  carrier          | "Losing carrier"       | "Destination"    | 3
+  destination      | "Destination"          | "Port date"      | 5
+}
+
+// The prompt while a list is in force.
+fn NameQuestion.choosing(self) -> Text { "{@label} (a number from the list, or a name):" }
+
+fn NameQuestion.keys_before(self) -> Text { entered(long_request[..@done], "\r") }
+
+fn NameQuestion.keys_after(self) -> Text { entered(long_request[@done + 2..], "\r") }
+
 // A mistake that can be made once this many of those lines are typed, the question, and the reply.
 fn each_mistake() -> (Size, Text, Text, Text) {
-  (done, label) = each((1, "Number's rate center"), (3, "Losing carrier"), (5, "Destination"))
-  choosing = "{label} (a number from the list, or a name):"
+  question = each(NameQuestion.all)
   each(
     (0, "Number:", "503-555-014", `  "503-555-014" isn't a number such as 503-555-0142.`),
-    (done, "{label}:", "oak", `  Nothing matches "oak".`),
-    (done + 1, choosing, "oak", `  Nothing matches "oak".`),
-    (done + 1, choosing, "3", "  The list has no number 3."),
+    (question.done, "{question.label}:", "oak", `  Nothing matches "oak".`),
+    (question.done + 1, question.choosing(), "oak", `  Nothing matches "oak".`),
+    (question.done + 1, question.choosing(), "3", "  The list has no number 3."),
     (7, "Port date:", "2027-02-30", `  "2027-02-30" isn't a date such as 2027-01-31.`),
   )
 }
@@ -1540,45 +1554,39 @@ test "notes are read with their line breaks, commas and quoted ditto marks" with
 
 const up = "\u{1b}[A"
 
-// Each of these is a rate center and a carrier. Digits alone can find some of them.
+// Adds names that digits alone can find to with_desk's, each as a rate center and as a carrier.
 fn with_numbered_names(scene: fn()) {
   names = ["Salem, OR", "Salem, MA", "Portland Zone 1, OR", "Peña 7", "2"]
   rows = names.map(name => "\"{name}\",\n").join("")
   with_desk(() => {
-    write_file("ref/rate_centers.csv", "name,prefixes\n{rows}")
-    write_file("ref/carriers.csv", "name,aliases\n{rows}Acme,\"Salem, Inc.\"\n")
-    write_file("ref/consolidations.csv", "absorbed,into,effective\n")
+    replace_in_file("ref/rate_centers.csv", "prefixes\n", "prefixes\n{rows}")
+    write_file(
+      "ref/carriers.csv",
+      "name,aliases\n{rows}Acme Wireless,\"Salem, Inc.\"\nAcme Telephone,\n",
+    )
     scene()
   })
 }
 
-// The lines of one request for those files, which passes through every question.
-const whole_request: List<Text> = ["212-555-0100", "Peña 7", "Acme", "Peña 7", "2027-02-01"]
-
-// A question that asks for a name: how many of those lines come before it, and its label.
-fn each_name_question() -> (Size, Str) {
-  each((1, "Number's rate center"), (2, "Losing carrier"), (3, "Destination"))
-}
-
 test "Up recalls the name that digits chose" with scenarios {
   with_numbered_names(() => {
-    (done, label) = each_name_question()
+    question = each(NameQuestion.all)
     process = start_at_terminal()
-    press(process, entered(whole_request[..done], "\r") + "salem\r", "or a name):")
+    press(process, question.keys_before() + "salem\r", question.choosing())
     expect screen(process).contains("  1. Salem, OR\n")
-    press(process, "1\r" + entered(whole_request[done + 1..], "\r"), "applies)\n\nNumber:")
-    press(process, entered(whole_request[..done], "\r") + up, "{label}: Salem, OR")
-    press(process, "\r", "  Salem, OR\n{Question.all[done + 1].label}:")
+    press(process, "1\r" + question.keys_after(), "applies)\n\nNumber:")
+    press(process, question.keys_before() + up, "{question.label}: Salem, OR")
+    press(process, "\r", "  Salem, OR\n{question.next_label}:")
   })
 }
 
 test "Up skips digits that the list didn't have, and recalls the rest as it was typed"
     with scenarios {
   with_numbered_names(() => {
-    (done, label) = each_name_question()
+    question = each(NameQuestion.all)
     process = start_at_terminal()
-    asking = "{label} (a number from the list, or a name):"
-    press(process, entered(whole_request[..done], "\r") + "9\r SALEM\r7\r3x\r0\r", "0.\n{asking}")
+    asking = question.choosing()
+    press(process, question.keys_before() + "9\r SALEM\r7\r3x\r0\r", "0.\n{asking}")
     for recalled in ["3x", " SALEM", "9"] { press(process, up, "{asking} {recalled}") }
   })
 }
@@ -1612,16 +1620,16 @@ fn name_taken(process: HostProcess, label: Str, keys: Str) -> Text? {
 test "however a name was taken, Up and Enter take it again in the next request" (entries: Entries)
     with scenarios {
   with_numbered_names(() => {
-    (done, label) = each_name_question()
+    question = each(NameQuestion.all)
     process = start_at_terminal()
-    press(process, entered(whole_request[..done], "\r"), "{label}:")
+    press(process, question.keys_before(), "{question.label}:")
 
     // The last two take a name, if the others haven't.
     for entry in entries + [Entry.several, Entry.first] {
-      name = name_taken(process, label, entry.keys) else continue
-      press(process, entered(whole_request[done + 1..], "\r"), "applies)\n\nNumber:")
-      press(process, entered(whole_request[..done], "\r"), "{label}:")
-      expect name_taken(process, label, up) == name
+      name = name_taken(process, question.label, entry.keys) else continue
+      press(process, question.keys_after(), "applies)\n\nNumber:")
+      press(process, question.keys_before(), "{question.label}:")
+      expect name_taken(process, question.label, up) == name
       return
     }
 
