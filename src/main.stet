@@ -207,7 +207,7 @@ spec fn has_heard_no_mistake() -> Bool {
   every Desk.hear(_, _) returned said { not said.is_mistake }
 }
 
-fn main() -> u8 {
+pub fn main() -> u8 {
   // After a script's mistake, nothing more is asked or answered, and it doesn't exit with 0.
   claim before Desk.prompt(_) { is_script returned false or has_heard_no_mistake() }
   claim before Desk.hear(_, _) { is_script returned false or has_heard_no_mistake() }

@@ -1,52 +1,17 @@
 // These tests run the real main on a simulated machine.
 import tasks
-import extra/tui
 import server/scenarios {
-  HostProcess, CommandResult, becomes_true, main_host, run_command, start_command, write_file,
+  CommandResult, HostProcess, becomes_true, main_host, run_command, start_command, write_file,
 }
 import ./consolidations { Consolidation }
 import ./helpers { Center, Day, Drawn, has_cycle, january, rows_of, without_cycles }
-
-fn with_desk(scene: fn()) {
-  scenarios.run(
-    main,
-    autostart: false,
-    files: [
-      (
-        "ref/rate_centers.csv",
-        "name,prefixes\nAsh,503-555\nBirch Falls,\nBirch Hill,\nCedar Hill,\n",
-      ),
-      ("ref/carriers.csv", "name\nAcme Wireless\nAcme Telephone\n"),
-      ("ref/consolidations.csv", "absorbed,into,effective\nAsh,Birch Hill,2024-07-15\n"),
-    ],
-    scene,
-  )
+import ./scenes/fixtures {
+  replace_in_file, with_aliases, with_desk, with_future_consolidations, with_lookalikes,
+  with_numbered_names,
 }
-
-// These files have names that are easily taken for others.
-fn with_lookalikes(more_centers: Str = "", scene: fn()) {
-  centers = """
-    name,prefixes
-    "Alder Creek, OR",541-555
-    "Cedar Valley, OR",458-555
-    "Dale Junction, OR",
-    "Elk Harbor, WA",206-555
-    "New York Zone 12, NY",212-555
-    "Portland, ME",207-555
-    "West Salem, OR",503-555
-    """
-  carriers = "name\nCascade Fiber\nCascade Telephone\nCascade Wireless\nHarbor Fiber\nLevel 3\n"
-  consolidations = """
-    absorbed,into,effective
-    "Alder Creek, OR","Cedar Valley, OR",2019-03-01
-    "Dale Junction, OR","Cedar Valley, OR",2021-01-01
-    """
-  with_desk(() => {
-    write_file("ref/rate_centers.csv", "{centers}\n{more_centers}")
-    write_file("ref/carriers.csv", carriers)
-    write_file("ref/consolidations.csv", consolidations)
-    scene()
-  })
+import ./scenes/steps {
+  NameQuestion, each_mistake, entered, long_request, orders_header, press, printing_results,
+  refusing, run_orders, screen, start_at_terminal,
 }
 
 test "a request is answered line by line" with scenarios {
@@ -492,24 +457,6 @@ test "a reader that goes away ends the tool with 141" with scenarios {
   })
 }
 
-fn screen(process: HostProcess) -> Text {
-  var pane = tui.Pane.new(80, 24, 0)
-  _ = pane.push(process.terminal_output().bytes)
-  pane.frame(0).text()
-}
-
-// Types the keys, and waits for the screen to end with the text.
-fn press(process: HostProcess, keys: Str, expected: Str) {
-  process.type_text(keys)
-  expect becomes_true(1s, () => screen(process).trim_end().ends_with(expected))
-}
-
-fn start_at_terminal() -> HostProcess {
-  process = start_command("ref", has_terminal: true)
-  press(process, "", "Number:")
-  process
-}
-
 test "Tab completes carriers and rate centers" with scenarios {
   with_desk(() => {
     process = start_at_terminal()
@@ -634,40 +581,6 @@ test "Ctrl-C drops the request and its list, and each question has its own histo
   })
 }
 
-// The lines of one request, which passes through every question. Each name takes two of them: a
-// search that brings a list, and a choice from it.
-const long_request: List<Text> = [
-  "212-555-0100", "birch", "1", "acme", "1", "hill", "1", "2024-07-15",
-]
-
-// A question that asks for a name, the one after it, and how many of those lines come before it.
-table NameQuestion | label: Str             | next_label: Str  | done: Size {
-  origin           | "Number's rate center" | "Losing carrier" | 1
-  carrier          | "Losing carrier"       | "Destination"    | 3
-  destination      | "Destination"          | "Port date"      | 5
-}
-
-// The prompt while a list is in force.
-fn NameQuestion.choosing(self) -> Text { "{@label} (a number from the list, or a name):" }
-
-fn NameQuestion.keys_before(self) -> Text { entered(long_request[..@done], "\r") }
-
-fn NameQuestion.keys_after(self) -> Text { entered(long_request[@done + 2..], "\r") }
-
-// A mistake that can be made once this many of those lines are typed, the question, and the reply.
-fn each_mistake() -> (Size, Text, Text, Text) {
-  question = each(NameQuestion.all)
-  each(
-    (0, "Number:", "503-555-014", `  "503-555-014" isn't a number such as 503-555-0142.`),
-    (question.done, "{question.label}:", "oak", `  Nothing matches "oak".`),
-    (question.done + 1, question.choosing(), "oak", `  Nothing matches "oak".`),
-    (question.done + 1, question.choosing(), "3", "  The list has no number 3."),
-    (7, "Port date:", "2027-02-30", `  "2027-02-30" isn't a date such as 2027-01-31.`),
-  )
-}
-
-fn entered(lines: [Text], enter: Str) -> Text { lines.map(line => "{line}{enter}").join("") }
-
 test "at a terminal, a mistake repeats the question, and the request goes on" with scenarios {
   with_desk(() => {
     (done, question, typed, reply) = each_mistake()
@@ -729,50 +642,6 @@ test "a script ends at its first mistake, wherever it is and whatever follows" (
       stderr: "porting-desk: stopped at a mistake on line {good.count("\n") + 1}\n",
     }
   })
-}
-
-// These files have consolidations that are still to come, and don't list the prefix 503-557.
-fn with_future_consolidations(scene: fn()) {
-  centers = """
-    name,prefixes
-    "Alder Creek, OR",503-555
-    "Birch Hill, OR",
-    "Cedar Valley, OR",503-556
-    "Dale Junction, OR",503-558
-    "Elk Harbor, WA",206-555
-    "Fern Lake, WA",360-555
-    "Glen Falls, WA",564-555
-    Holly Bay,
-
-    """
-  consolidations = """
-    absorbed,into,effective
-    "Alder Creek, OR","Birch Hill, OR",2019-03-01
-    "Birch Hill, OR","Cedar Valley, OR",2024-07-15
-    "Dale Junction, OR","Cedar Valley, OR",2028-01-01
-    "Fern Lake, WA","Elk Harbor, WA",2030-06-01
-    "Elk Harbor, WA",Holly Bay,2029-02-01
-    "Glen Falls, WA","Elk Harbor, WA",2027-09-01
-
-    """
-  with_desk(() => {
-    write_file("ref/rate_centers.csv", centers)
-    write_file("ref/carriers.csv", "name\nCascade Wireless\nHarbor Fiber\n")
-    write_file("ref/consolidations.csv", consolidations)
-    scene()
-  })
-}
-
-fn run_orders(text: Str) -> CommandResult {
-  write_file("orders.csv", text)
-  run_command("ref --orders orders.csv")
-}
-
-// A run that prints the first line of the results, and then these.
-fn printing_results(lines: Str, exit_code: u8 = 0) -> CommandResult {
-  first =
-    "line,order,first,last,answer,order_answer,allowed_from,number_chain,destination_chain,problem"
-  CommandResult { exit_code, stdout: "{first}\n{lines}" }
 }
 
 test "a row gives a result for each prefix that it covers" with scenarios {
@@ -963,12 +832,6 @@ test "a file that isn't well-formed gives no results, even for its good rows" wi
     expect run_orders(file)
       == refusing("orders.csv: a row has a different number of cells than the header, on line 3")
   })
-}
-
-const orders_header = "order,numbers,carrier,destination,port_date,rate_center\n"
-
-fn refusing(message: Str) -> CommandResult {
-  CommandResult { exit_code: 2, stderr: "porting-desk: {message}\n" }
 }
 
 test "an orders file that can't be read is reported by its name" with scenarios {
@@ -1212,45 +1075,6 @@ test "the prompt agrees with each result, and says yes from its allowed_from on"
       }
     }
   })
-}
-
-fn with_aliases(scene: fn()) {
-  centers = """
-    name,prefixes,aliases
-    "Alder Creek, OR",503-555,ALDER CRK
-    "Birch Hill, OR",,
-    "Cedar Valley, OR",541-555, CEDAR VLY ;;Old Quarry;
-    "Dale Junction, OR",,DALE JCT
-    "Elk Harbor, WA",206-555,Cañon Quay
-    "Birch Falls, WA",360-555,
-
-    """
-  carriers = """
-    name,aliases
-    Cascade Telephone,Timberline Tel; CASCADE TELCO
-    Cascade Wireless,
-    Harbor Fiber,Quickline
-
-    """
-  consolidations = """
-    absorbed,into,effective
-    "Alder Creek, OR","Birch Hill, OR",2019-03-01
-    "Dale Junction, OR","Cedar Valley, OR",2021-01-01
-    "Birch Hill, OR","Cedar Valley, OR",2024-07-15
-    "Birch Falls, WA","Elk Harbor, WA",2030-01-01
-
-    """
-  with_desk(() => {
-    write_file("ref/rate_centers.csv", centers)
-    write_file("ref/carriers.csv", carriers)
-    write_file("ref/consolidations.csv", consolidations)
-    scene()
-  })
-}
-
-fn replace_in_file(path: Str, from: Str, to: Str) {
-  text = scenarios.read_file(path) else panic("the test wrote this file")
-  write_file(path, text.replace(from, to))
 }
 
 test "an order may give aliases, and its results show the listed names" with scenarios {
@@ -1553,20 +1377,6 @@ test "notes are read with their line breaks, commas and quoted ditto marks" with
 }
 
 const up = "\u{1b}[A"
-
-// Adds names that digits alone can find to with_desk's, each as a rate center and as a carrier.
-fn with_numbered_names(scene: fn()) {
-  names = ["Salem, OR", "Salem, MA", "Portland Zone 1, OR", "Peña 7", "2"]
-  rows = names.map(name => "\"{name}\",\n").join("")
-  with_desk(() => {
-    replace_in_file("ref/rate_centers.csv", "prefixes\n", "prefixes\n{rows}")
-    write_file(
-      "ref/carriers.csv",
-      "name,aliases\n{rows}Acme Wireless,\"Salem, Inc.\"\nAcme Telephone,\n",
-    )
-    scene()
-  })
-}
 
 test "Up recalls the name that digits chose" with scenarios {
   with_numbered_names(() => {
