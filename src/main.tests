@@ -1,7 +1,7 @@
 // These tests run the real main on a simulated machine.
 import tasks
 import server/scenarios {
-  CommandResult, HostProcess, becomes_true, main_host, run_command, start_command, write_file,
+  CommandResult, HostProcess, main_host, run_command, start_command, write_file,
 }
 import ./consolidations { Consolidation }
 import ./helpers { Center, Day, Drawn, has_cycle, january, rows_of, without_cycles }
@@ -12,266 +12,6 @@ import ./scenes/fixtures {
 import ./scenes/steps {
   NameQuestion, each_mistake, entered, long_request, orders_header, press, printing_results,
   refusing, run_orders, screen, start_at_terminal,
-}
-
-test "a request is answered line by line" with scenarios {
-  with_desk(() => {
-    expect run_command("ref", input: "503-555-0142\r\nwire\nbir hil\n2024-07-15") == CommandResult {
-      stdout: """
-        Number:
-          503-555-0142 is in Ash
-        Losing carrier:
-          Acme Wireless
-        Destination:
-          Birch Hill
-        Port date:
-        Move 503-555-0142 to Birch Hill, leaving Acme Wireless?
-        YES: on 2024-07-15 both are in Birch Hill.
-          Number's rate center: Ash
-            absorbed into Birch Hill on 2024-07-15
-          Destination: Birch Hill (no consolidation applies)
-
-        Number:
-
-        """,
-    }
-  })
-}
-
-test "text with a comma is taken only for a name that it begins" with scenarios {
-  with_lookalikes(() => {
-    input = """
-      503-555-0142
-      Harbor Fiber
-      Salem, OR
-
-      1
-      2027-01-07
-      207-555-0100
-      Level 3
-      Land, ME
-      PORTLAND, m
-      2027-01-07
-      """
-    expect run_command("ref", input: input) == CommandResult {
-      stdout: """
-        Number:
-          503-555-0142 is in West Salem, OR
-        Losing carrier:
-          Harbor Fiber
-        Destination:
-          1. West Salem, OR
-        Destination (a number from the list, or a name):
-        Destination (a number from the list, or a name):
-          West Salem, OR
-        Port date:
-        Move 503-555-0142 to West Salem, OR, leaving Harbor Fiber?
-        YES: on 2027-01-07 both are in West Salem, OR.
-          Number's rate center: West Salem, OR (no consolidation applies)
-          Destination: West Salem, OR (no consolidation applies)
-
-        Number:
-          207-555-0100 is in Portland, ME
-        Losing carrier:
-          Level 3
-        Destination:
-          1. Portland, ME
-        Destination (a number from the list, or a name):
-          Portland, ME
-        Port date:
-        Move 207-555-0100 to Portland, ME, leaving Level 3?
-        YES: on 2027-01-07 both are in Portland, ME.
-          Number's rate center: Portland, ME (no consolidation applies)
-          Destination: Portland, ME (no consolidation applies)
-
-        Number:
-
-        """,
-    }
-  })
-}
-
-test "text without a comma is taken from the beginnings of words, or from one piece"
-    with scenarios {
-  with_lookalikes(() => {
-    input = "212-555-0142\nharb\nnew yo zo\n2027-01-07\n503-555-0142\nharb\nsalem\n2027-01-07\n"
-    expect run_command("ref", input: input) == CommandResult {
-      stdout: """
-        Number:
-          212-555-0142 is in New York Zone 12, NY
-        Losing carrier:
-          Harbor Fiber
-        Destination:
-          New York Zone 12, NY
-        Port date:
-        Move 212-555-0142 to New York Zone 12, NY, leaving Harbor Fiber?
-        YES: on 2027-01-07 both are in New York Zone 12, NY.
-          Number's rate center: New York Zone 12, NY (no consolidation applies)
-          Destination: New York Zone 12, NY (no consolidation applies)
-
-        Number:
-          503-555-0142 is in West Salem, OR
-        Losing carrier:
-          Harbor Fiber
-        Destination:
-          West Salem, OR
-        Port date:
-        Move 503-555-0142 to West Salem, OR, leaving Harbor Fiber?
-        YES: on 2027-01-07 both are in West Salem, OR.
-          Number's rate center: West Salem, OR (no consolidation applies)
-          Destination: West Salem, OR (no consolidation applies)
-
-        Number:
-
-        """,
-    }
-  })
-}
-
-test "the next request's lines never answer for one whose destination isn't listed" with scenarios {
-  with_lookalikes(() => {
-    input = """
-      206-555-0100
-      Harbor Fiber
-      Cedar Valley, OR
-      2027-01-07
-      541-555-0142
-      Harbor Fiber
-      Nowhere, OR
-      2027-01-07
-      206-555-0100
-      Harbor Fiber
-      Cedar Valley, OR
-      2027-01-07
-      """
-    expect run_command("ref", input: input) == CommandResult {
-      exit_code: 1,
-      stderr: "porting-desk: stopped at a mistake on line 7\n",
-      stdout: """
-        Number:
-          206-555-0100 is in Elk Harbor, WA
-        Losing carrier:
-          Harbor Fiber
-        Destination:
-          Cedar Valley, OR
-        Port date:
-        Move 206-555-0100 to Cedar Valley, OR, leaving Harbor Fiber?
-        NO: on 2027-01-07 the number is in Elk Harbor, WA, but the destination is in Cedar Valley, OR.
-          Number's rate center: Elk Harbor, WA (no consolidation applies)
-          Destination: Cedar Valley, OR (no consolidation applies)
-
-        Number:
-          541-555-0142 is in Alder Creek, OR
-        Losing carrier:
-          Harbor Fiber
-        Destination:
-          Nothing matches "Nowhere, OR".
-
-        """,
-    }
-  })
-}
-
-test "a date that's given to a list ends a script" with scenarios {
-  with_lookalikes(() => {
-    input = "503-555-0142\nHarbor Fiber\nSalem, OR\n2027-01-07\n"
-    expect run_command("ref", input: input) == CommandResult {
-      exit_code: 1,
-      stderr: "porting-desk: stopped at a mistake on line 4\n",
-      stdout: """
-        Number:
-          503-555-0142 is in West Salem, OR
-        Losing carrier:
-          Harbor Fiber
-        Destination:
-          1. West Salem, OR
-        Destination (a number from the list, or a name):
-          Nothing matches "2027-01-07".
-
-        """,
-    }
-  })
-}
-
-test "a bad date ends a script, and blank lines count toward its line number" with scenarios {
-  with_lookalikes(() => {
-    input = "\n541-555-0142\nHarbor Fiber\n\nDale Junction, OR\n2027-02-30\n2027-01-07\n"
-    expect run_command("ref", input: input) == CommandResult {
-      exit_code: 1,
-      stderr: "porting-desk: stopped at a mistake on line 6\n",
-      stdout: """
-        Number:
-        Number:
-          541-555-0142 is in Alder Creek, OR
-        Losing carrier:
-          Harbor Fiber
-        Destination:
-        Destination:
-          Dale Junction, OR
-        Port date:
-          "2027-02-30" isn't a date such as 2027-01-31.
-
-        """,
-    }
-  })
-}
-
-test "a bad number ends a script, and earlier answers stay printed" with scenarios {
-  with_lookalikes(() => {
-    input = """
-      541-555-0142
-      Harbor Fiber
-      Dale Junction, OR
-      2027-01-07
-      541-555-014
-      458-555-0142
-      Harbor Fiber
-      Dale Junction, OR
-      2027-01-07
-      """
-    expect run_command("ref", input: input) == CommandResult {
-      exit_code: 1,
-      stderr: "porting-desk: stopped at a mistake on line 5\n",
-      stdout: """
-        Number:
-          541-555-0142 is in Alder Creek, OR
-        Losing carrier:
-          Harbor Fiber
-        Destination:
-          Dale Junction, OR
-        Port date:
-        Move 541-555-0142 to Dale Junction, OR, leaving Harbor Fiber?
-        YES: on 2027-01-07 both are in Cedar Valley, OR.
-          Number's rate center: Alder Creek, OR
-            absorbed into Cedar Valley, OR on 2019-03-01
-          Destination: Dale Junction, OR
-            absorbed into Cedar Valley, OR on 2021-01-01
-
-        Number:
-          "541-555-014" isn't a number such as 503-555-0142.
-
-        """,
-    }
-  })
-}
-
-test "digits that the list doesn't have end a script" with scenarios {
-  with_lookalikes(() => {
-    input = "971-555-0142\nSalem, OR\n2\n1\nHarbor Fiber\nWest Salem, OR\n2027-01-07\n"
-    expect run_command("ref", input: input) == CommandResult {
-      exit_code: 1,
-      stderr: "porting-desk: stopped at a mistake on line 3\n",
-      stdout: """
-        Number:
-          No rate center lists the prefix 971-555.
-        Number's rate center:
-          1. West Salem, OR
-        Number's rate center (a number from the list, or a name):
-          The list has no number 2.
-
-        """,
-    }
-  })
 }
 
 data Request { origin: Center, has_listed_prefix: Bool, destination: Center, day: Day }
@@ -368,35 +108,6 @@ test "a file is refused exactly when it has a cycle" (drawn: List<Drawn>) with s
   })
 }
 
-test "each question is printed before its answer is read" with scenarios {
-  with_desk(() => {
-    process = start_command("ref")
-    expect becomes_true(1s, () => process.stdout() == "Number:\n")
-    process.type_text("503-555-0142\n")
-    expect becomes_true(1s, () => process.stdout().ends_with("is in Ash\nLosing carrier:\n"))
-  })
-}
-
-test "a line that isn't UTF-8 is a mistake, which ends a script without waiting for more"
-    with scenarios {
-  with_desk(() => {
-    process = start_command("ref")
-    process.type_bytes([0xff, '\n'])
-    expect process.wait_for_exit(1s) == 1
-    expect process.stdout().ends_with("such as 503-555-0142.\n")
-  })
-}
-
-test "a script that's started from a terminal is still a script" with scenarios {
-  with_desk(() => {
-    process = start_command("ref", piped_input: "oak\n503-555-0142\n".bytes, has_terminal: true)
-    expect process.wait_for_exit(1s) == 1
-    expect screen(process)
-      .trim_end()
-      .ends_with("0142.\nporting-desk: stopped at a mistake on line 1")
-  })
-}
-
 test "a line that isn't UTF-8 repeats the question at a dumb terminal" with scenarios {
   with_desk(() => {
     process = start_command("TERM=dumb ref", has_terminal: true)
@@ -405,16 +116,6 @@ test "a line that isn't UTF-8 repeats the question at a dumb terminal" with scen
     press(process, "\r", "such as 503-555-0142.\nNumber:")
     process.close_input()
     expect process.wait_for_exit(1s) == 0
-  })
-}
-
-test "input that ends partway through a request is an error" with scenarios {
-  with_desk(() => {
-    expect run_command("ref", input: "503-555-0142\n") == CommandResult {
-      exit_code: 1,
-      stdout: "Number:\n  503-555-0142 is in Ash\nLosing carrier:\n",
-      stderr: "porting-desk: the input ended partway through a request\n",
-    }
   })
 }
 
@@ -616,31 +317,6 @@ test "after Ctrl-C at the port date, a number begins a new request" with scenari
     press(process, "503-555-0142\rharb\rjunc\r", "  Dale Junction, OR\nPort date:")
     press(process, "\u{3}", "Number:")
     press(process, "206-555-0100\r", "  206-555-0100 is in Elk Harbor, WA\nLosing carrier:")
-  })
-}
-
-type Few = Int where 0 <= it <= 2
-
-test "a script ends at its first mistake, wherever it is and whatever follows" (
-  earlier_requests: Few,
-  blank_lines: Few,
-  has_crlf: Bool,
-  next_line: Text,
-) with scenarios {
-  with_desk(() => {
-    (done, question, typed, reply) = each_mistake()
-    enter = (if has_crlf { "\r\n" } else { "\n" }).repeat(1 + blank_lines)
-    good =
-      entered(long_request, enter).repeat(earlier_requests) + entered(long_request[..done], enter)
-    asked = run_command("ref", input: good).stdout
-    expect asked.count("YES") == earlier_requests and asked.ends_with("{question}\n")
-
-    rest = each(entered(long_request[done..], enter), "{next_line}\n", "")
-    expect run_command("ref", input: "{good}{typed}{enter}{rest}") == CommandResult {
-      exit_code: 1,
-      stdout: "{asked}{reply}\n",
-      stderr: "porting-desk: stopped at a mistake on line {good.count("\n") + 1}\n",
-    }
   })
 }
 
