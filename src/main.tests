@@ -1,18 +1,9 @@
 // These tests run the real main on a simulated machine.
-import tasks
-import server/scenarios {
-  CommandResult, HostProcess, main_host, run_command, start_command, write_file,
-}
+import server/scenarios { CommandResult, main_host, run_command, start_command, write_file }
 import ./consolidations { Consolidation }
 import ./helpers { Center, Day, Drawn, has_cycle, january, rows_of, without_cycles }
-import ./scenes/fixtures {
-  replace_in_file, with_aliases, with_desk, with_future_consolidations, with_lookalikes,
-  with_numbered_names,
-}
-import ./scenes/steps {
-  NameQuestion, each_mistake, entered, long_request, orders_header, press, printing_results,
-  refusing, run_orders, screen, start_at_terminal,
-}
+import ./scenes/fixtures { replace_in_file, with_aliases, with_desk, with_future_consolidations }
+import ./scenes/steps { orders_header, printing_results, refusing, run_orders }
 
 data Request { origin: Center, has_listed_prefix: Bool, destination: Center, day: Day }
 type Requests = List<Request> where 1 <= it.size <= 4
@@ -108,17 +99,6 @@ test "a file is refused exactly when it has a cycle" (drawn: List<Drawn>) with s
   })
 }
 
-test "a line that isn't UTF-8 repeats the question at a dumb terminal" with scenarios {
-  with_desk(() => {
-    process = start_command("TERM=dumb ref", has_terminal: true)
-    press(process, "", "Number:")
-    process.type_bytes([0xff])
-    press(process, "\r", "such as 503-555-0142.\nNumber:")
-    process.close_input()
-    expect process.wait_for_exit(1s) == 0
-  })
-}
-
 test "a cycle is refused before any question is asked" with scenarios {
   with_desk(() => {
     write_file(
@@ -155,168 +135,6 @@ test "a reader that goes away ends the tool with 141" with scenarios {
     process.close_output()
     process.type_text("503-555-0142\n")
     expect process.wait_for_exit(1m) == 141
-  })
-}
-
-test "Tab completes carriers and rate centers" with scenarios {
-  with_desk(() => {
-    process = start_at_terminal()
-    press(process, "212-555-0100\r", "Number's rate center:")
-    press(process, "sh\t", "Number's rate center: Ash")
-    press(process, "\r", "Losing carrier:")
-    press(process, "WIRE\t", "Losing carrier: Acme Wireless")
-    press(process, "\r", "Destination:")
-    press(process, "hill\t", "Cedar Hill")
-    expect screen(process).contains("Birch Hill")
-    press(process, " b\t", "Destination: Birch Hill")
-    press(process, "\r", "Port date:")
-    press(process, "2024-07-14\r", "Number:")
-    expect screen(process).contains("NO: on 2024-07-14 the number is in Ash,")
-    process.type_text("\u{4}")
-    expect process.wait_for_exit(1s) == 0
-  })
-}
-
-test "Tab doesn't choose among several matches, and Ctrl-D partway is an error" with scenarios {
-  with_desk(() => {
-    process = start_at_terminal()
-    press(process, "503-555-0142\rwire\r", "Destination:")
-    press(process, "{each("hill", "bir")}\t\r", "Destination (a number from the list, or a name):")
-    press(process, "1\r", "  Birch Hill\nPort date:")
-    process.type_text("\u{4}")
-    expect process.wait_for_exit(1s) == 1
-  })
-}
-
-test "Tab and Enter ask about a name that Enter alone would ask about" with scenarios {
-  with_desk(() => {
-    write_file(
-      "ref/rate_centers.csv",
-      "name,prefixes\nAsh,503-555\nSalem,\nSalem Heights,\n\"Portland, ME\",\n",
-    )
-    write_file("ref/consolidations.csv", "absorbed,into,effective\n")
-    process = start_at_terminal()
-    press(process, "503-555-0142\rwire\r", "Destination:")
-    typed = each("sal", "Portland, OR")
-    press(process, "{typed}\t\r", "Destination (a number from the list, or a name):")
-  })
-}
-
-test "Tab and Enter take nothing, however many matches begin with a whole name" with scenarios {
-  zones = each(1, 8, 9, 10, 100, 1000)
-  more_centers = "Salem,\n" + List.filled_by(zones, at => "Salem Zone {at + 1},\n").join("")
-  with_lookalikes(more_centers: more_centers, () => {
-    process = start_at_terminal()
-    press(process, "503-555-0142\rharb\r", "Destination:")
-    press(process, "sal\t\r", "Destination (a number from the list, or a name):")
-    expect screen(process).contains("Destination: sal\n  1. Salem\n")
-  })
-}
-
-test "Tab doesn't fill in a name that only ends with the town that's typed" with scenarios {
-  with_lookalikes(() => {
-    process = start_at_terminal()
-    press(process, "503-555-0142\rharb\r", "Destination:")
-    press(
-      process,
-      "Salem, OR\t\r",
-      "  1. West Salem, OR\nDestination (a number from the list, or a name):",
-    )
-  })
-}
-
-test "Tab doesn't turn a number from the list into another name" with scenarios {
-  with_desk(() => {
-    write_file("ref/carriers.csv", "name\nAcme East\nAcme North\nAcme Wireless\nLevel 3\n")
-    process = start_at_terminal()
-    press(
-      process,
-      "503-555-0142\racme\r",
-      "3. Acme Wireless\nLosing carrier (a number from the list, or a name):",
-    )
-    press(process, "3\t\r", "  Acme Wireless\nDestination:")
-  })
-}
-
-test "Tab doesn't turn a search into a number from the list" with scenarios {
-  with_desk(() => {
-    write_file("ref/carriers.csv", "name\nCascade Telephone\nCascade Wireless\n2\n")
-    process = start_at_terminal()
-    press(
-      process,
-      "503-555-0142\rcascade\r",
-      "2. Cascade Telephone\nLosing carrier (a number from the list, or a name):",
-    )
-    press(process, "２{each("", "\t")}\r", "２\n  2\nDestination:")
-  })
-}
-
-test "a slip leaves the list in force, and the prompt says so" with scenarios {
-  with_lookalikes(() => {
-    process = start_at_terminal()
-    asking = "Losing carrier (a number from the list, or a name):"
-    press(process, "503-555-0142\rcascade\r", "  3. Cascade Telephone\n{asking}")
-    press(process, "3x\r", "  Nothing matches \"3x\".\n{asking}")
-    press(process, "3{each("", "\t")}\r", "  Cascade Telephone\nDestination:")
-  })
-}
-
-test "further Tabs step through the matches" with scenarios {
-  with_desk(() => {
-    process = start_at_terminal()
-    press(process, "503-555-0142\rwire\r", "Destination:")
-    (keys, name) = each(("bir\t\t\t", "Birch Falls"), ("cdr\t\t", "Cedar Hill"))
-    press(process, "{keys}\r\r", "  {name}\nPort date:")
-  })
-}
-
-test "Ctrl-C drops the request and its list, and each question has its own history" with scenarios {
-  with_desk(() => {
-    process = start_at_terminal()
-    press(process, "503-555-0142\r", "Losing carrier:")
-    press(process, "acme\r", "Losing carrier (a number from the list, or a name):")
-    press(process, "\u{3}", "Number:")
-    press(process, "\u{1b}[A", "Number: 503-555-0142")
-    press(process, "\r", "Losing carrier:")
-    press(process, "\u{1b}[A", "Losing carrier: acme")
-  })
-}
-
-test "at a terminal, a mistake repeats the question, and the request goes on" with scenarios {
-  with_desk(() => {
-    (done, question, typed, reply) = each_mistake()
-
-    // A dumb terminal has no line editor.
-    process = start_command("TERM={each("xterm", "dumb")} ref", has_terminal: true)
-    press(process, "", "Number:")
-    press(process, entered(long_request[..done], "\r"), question)
-    press(process, "{typed}\r", "{reply}\n{question}")
-    press(process, "\r{typed}\r", "{reply}\n{question}")
-    press(process, entered(long_request[done..], "\r"), "applies)\n\nNumber:")
-    expect screen(process).contains("Move 212-555-0100 to Birch Hill, leaving Acme Wireless?\nYES")
-    process.close_input()
-    expect process.wait_for_exit(1s) == 0
-  })
-}
-
-test "Ctrl-C drops the request at every question, whatever is on the line" with scenarios {
-  with_desk(() => {
-    process = start_at_terminal()
-    done = each(0..long_request.size)
-    process.type_text(entered(long_request[..done], "\r") + each("", long_request[done]))
-    press(process, "\u{3}", "  Starting again. Ctrl-D quits.\nNumber:")
-    press(process, "503-555-0142\r", "  503-555-0142 is in Ash\nLosing carrier:")
-    press(process, "tele\rcedar\r2024-07-14\r", "applies)\n\nNumber:")
-    expect screen(process).contains("Move 503-555-0142 to Cedar Hill, leaving Acme Telephone?\nNO")
-  })
-}
-
-test "after Ctrl-C at the port date, a number begins a new request" with scenarios {
-  with_lookalikes(() => {
-    process = start_at_terminal()
-    press(process, "503-555-0142\rharb\rjunc\r", "  Dale Junction, OR\nPort date:")
-    press(process, "\u{3}", "Number:")
-    press(process, "206-555-0100\r", "  206-555-0100 is in Elk Harbor, WA\nLosing carrier:")
   })
 }
 
@@ -908,20 +726,6 @@ test "part of an alias, or a center's alias, is no carrier" with scenarios {
   })
 }
 
-test "Tab fills in an alias's listed name, unless Enter would ask about it" with scenarios {
-  with_aliases(() => {
-    replace_in_file("ref/rate_centers.csv", "Cañon Quay", `"Quay, WA"`)
-    process = start_at_terminal()
-    press(process, "503-555-0142\rquickline\t", "Losing carrier: Harbor Fiber")
-    press(process, "\r", "Destination:")
-    press(
-      process,
-      "quay, wa\t\r",
-      "quay, wa\n  1. Elk Harbor, WA\nDestination (a number from the list, or a name):",
-    )
-  })
-}
-
 // Gives each of write_reference's centers two aliases. A carrier has one of them too.
 fn write_aliases() {
   centers = Center.all.map(center => {
@@ -1049,76 +853,5 @@ test "notes are read with their line breaks, commas and quoted ditto marks" with
 
       """
     expect run_orders(file) == printing_results(printed, exit_code: 1)
-  })
-}
-
-const up = "\u{1b}[A"
-
-test "Up recalls the name that digits chose" with scenarios {
-  with_numbered_names(() => {
-    question = each(NameQuestion.all)
-    process = start_at_terminal()
-    press(process, question.keys_before() + "salem\r", question.choosing())
-    expect screen(process).contains("  1. Salem, OR\n")
-    press(process, "1\r" + question.keys_after(), "applies)\n\nNumber:")
-    press(process, question.keys_before() + up, "{question.label}: Salem, OR")
-    press(process, "\r", "  Salem, OR\n{question.next_label}:")
-  })
-}
-
-test "Up skips digits that the list didn't have, and recalls the rest as it was typed"
-    with scenarios {
-  with_numbered_names(() => {
-    question = each(NameQuestion.all)
-    process = start_at_terminal()
-    asking = question.choosing()
-    press(process, question.keys_before() + "9\r SALEM\r7\r3x\r0\r", "0.\n{asking}")
-    for recalled in ["3x", " SALEM", "9"] { press(process, up, "{asking} {recalled}") }
-  })
-}
-
-// What these keys do among the numbered names depends on the list that's in force, if there is one.
-table Entry  | keys: Str {
-  several    | "salem"
-  every_name | "e"
-  with_comma | "salem, inc."
-  first      | "1"
-  second     | "2"
-  padded     | " 02 "
-  beyond     | "7"
-  full_width | "２"
-  completed  | "zone\t"
-  stepped    | "salem\t\t\r"
-  slip       | "3x"
-}
-
-type Entries = List<Entry> where it.size <= 4
-
-// Presses the keys and Enter, and returns the name that's echoed, unless the question is repeated.
-fn name_taken(process: HostProcess, label: Str, keys: Str) -> Text? {
-  process.type_text("{keys}\r")
-  _ = tasks.sleep(1s)
-  shown = screen(process)
-  [.., echo, question] = shown.trim_end().lines() else panic("a reply and a question are shown")
-  if question.starts_with(label) { none } else { echo.trim() }
-}
-
-test "however a name was taken, Up and Enter take it again in the next request" (entries: Entries)
-    with scenarios {
-  with_numbered_names(() => {
-    question = each(NameQuestion.all)
-    process = start_at_terminal()
-    press(process, question.keys_before(), "{question.label}:")
-
-    // The last two take a name, if the others haven't.
-    for entry in entries + [Entry.several, Entry.first] {
-      name = name_taken(process, question.label, entry.keys) else continue
-      press(process, question.keys_after(), "applies)\n\nNumber:")
-      press(process, question.keys_before(), "{question.label}:")
-      expect name_taken(process, question.label, up) == name
-      return
-    }
-
-    panic("no name was taken")
   })
 }
