@@ -1,7 +1,7 @@
 // How a run starts and ends: its command line, reference files that are refused, and a closed pipe.
 // The other tests of the whole program are in scenes/, with a file for each subject.
 import server/scenarios { main_host, run_command, start_command, write_file }
-import ./scenes/fixtures { with_desk }
+import ./scenes/fixtures { three_towns, with_centers, with_desk }
 import ./scenes/steps { orders_header, refusing }
 
 test "a missing folder or argument is reported" with scenarios {
@@ -43,6 +43,19 @@ test "a cycle is refused before any question is asked" with scenarios {
     )
     expect run_command("ref")
       == refusing("consolidations.csv: there's a cycle: Ash -> Birch Hill -> Ash")
+  })
+}
+
+test "a cycle is refused even if it only closes in the far future" with scenarios {
+  consolidations = """
+    "Ash, OR","Birch, OR",2019-03-01
+    "Birch, OR","Cedar, OR",2024-07-15
+    "Cedar, OR","Ash, OR",2999-01-01
+    """
+  with_centers(three_towns, consolidations, () => {
+    expect run_command("ref", input: "503-555-0100\n") == refusing(
+      "consolidations.csv: there's a cycle: Ash, OR -> Birch, OR -> Cedar, OR -> Ash, OR"
+    )
   })
 }
 

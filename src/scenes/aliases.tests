@@ -1,6 +1,6 @@
 // Aliases at the prompt, in an order and in the reference files.
 import server/scenarios { CommandResult, run_command }
-import ./fixtures { replace_in_file, with_aliases }
+import ./fixtures { replace_in_file, towns_with_odd_aliases, with_aliases, with_centers }
 import ./steps { orders_header, printing_results, refusing, run_orders }
 
 test "an alias is taken at the prompt, and its listed name is echoed" with scenarios {
@@ -67,6 +67,72 @@ test "a carrier's alias with a comma is asked about, as a center's is" with scen
     expect asked.ends_with(
       "  1. Harbor Fiber\nLosing carrier (a number from the list, or a name):\n  Harbor Fiber\nDestination:\n"
     )
+  })
+}
+
+test "an alias may be digits or part of other names, and one with a comma is confirmed"
+    with scenarios {
+  with_centers(towns_with_odd_aliases, () => {
+    input = """
+      503-555-0100
+      quickline
+      salem, or
+      1
+      2027-02-01
+      207-555-0100
+      quickline
+      1
+      2027-02-01
+      207-555-0100
+      quickline
+      portland
+      2027-02-01
+
+      """
+    expect run_command("ref", input: input) == CommandResult {
+      stdout: """
+        Number:
+          503-555-0100 is in West Salem, OR
+        Losing carrier:
+          Harbor Fiber
+        Destination:
+          1. West Salem, OR
+        Destination (a number from the list, or a name):
+          West Salem, OR
+        Port date:
+        Move 503-555-0100 to West Salem, OR, leaving Harbor Fiber?
+        YES: on 2027-02-01 both are in West Salem, OR.
+          Number's rate center: West Salem, OR (no consolidation applies)
+          Destination: West Salem, OR (no consolidation applies)
+
+        Number:
+          207-555-0100 is in Portland, ME
+        Losing carrier:
+          Harbor Fiber
+        Destination:
+          Portland, ME
+        Port date:
+        Move 207-555-0100 to Portland, ME, leaving Harbor Fiber?
+        YES: on 2027-02-01 both are in Portland, ME.
+          Number's rate center: Portland, ME (no consolidation applies)
+          Destination: Portland, ME (no consolidation applies)
+
+        Number:
+          207-555-0100 is in Portland, ME
+        Losing carrier:
+          Harbor Fiber
+        Destination:
+          Portland, OR
+        Port date:
+        Move 207-555-0100 to Portland, OR, leaving Harbor Fiber?
+        NO: on 2027-02-01 the number is in Portland, ME, but the destination is in Portland, OR.
+          Number's rate center: Portland, ME (no consolidation applies)
+          Destination: Portland, OR (no consolidation applies)
+
+        Number:
+
+        """,
+    }
   })
 }
 
@@ -155,5 +221,16 @@ test "an alias with a control character is refused before any question is asked"
   with_aliases(() => {
     replace_in_file("ref/carriers.csv", "Quickline", "Quick\u{1b}line")
     expect run_command("ref") == refusing("carriers.csv: line 4: an alias has a control character")
+  })
+}
+
+test "an alias that's a later row's name is refused before any question is asked" with scenarios {
+  centers = """
+    "Ash, OR",503-555,"birch, or"
+    "Birch, OR",,
+    """
+  with_centers(centers, () => {
+    expect run_command("ref", input: "503-555-0100\n")
+      == refusing(`rate_centers.csv: line 2: the alias "birch, or" already means "Birch, OR"`)
   })
 }

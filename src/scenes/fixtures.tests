@@ -127,6 +127,30 @@ pub fn with_numbered_names(scene: fn()) {
   })
 }
 
+// The test gives the rows of the rate centers and of the consolidations.
+pub fn with_centers(centers: Str, consolidations: Str = "", scene: fn()) {
+  with_desk(() => {
+    write_file("ref/rate_centers.csv", "name,prefixes,aliases\n{centers}")
+    write_file("ref/carriers.csv", "name,aliases\nHarbor Fiber,Quickline\nLevel 3,\n")
+    write_file("ref/consolidations.csv", "absorbed,into,effective\n{consolidations}")
+    scene()
+  })
+}
+
+// These are rows for with_centers.
+pub const three_towns = """
+  "Ash, OR",503-555,
+  "Birch, OR",,
+  "Cedar, OR",541-555,
+  """
+
+// These are too. Each alias could be read as a search or as a choice from a list.
+pub const towns_with_odd_aliases = """
+  "West Salem, OR",503-555,"Salem, OR"
+  "Portland, OR",971-555,PORTLAND
+  "Portland, ME",207-555,1
+  """
+
 pub fn replace_in_file(path: Str, from: Str, to: Str) {
   text = scenarios.read_file(path) else panic("the test wrote this file")
   write_file(path, text.replace(from, to))

@@ -1,6 +1,8 @@
 // Checking a file of orders: the results, and the files that give none.
 import server/scenarios { run_command, start_command, write_file }
-import ./fixtures { with_desk, with_future_consolidations }
+import ./fixtures {
+  three_towns, towns_with_odd_aliases, with_centers, with_desk, with_future_consolidations,
+}
 import ./steps { orders_header, printing_results, refusing, run_orders }
 
 test "a row gives a result for each prefix that it covers" with scenarios {
@@ -152,6 +154,32 @@ test "rows of one order can't share a number, and different orders can" with sce
   })
 }
 
+test "orders differ by their accents, and a bad row spoils only the order that it names"
+    with scenarios {
+  with_centers(towns_with_odd_aliases, () => {
+    file = """
+      order,numbers,carrier,destination,port_date,rate_center
+      Peña,503-555-0100 to 0109,Quickline,"salem, or",2027-02-01,
+      ,207-555-0100,Quickline,"salem, or",2027-02-01,
+      Pena,503-555-0100,Quickline,PORTLAND,2027-02-01,
+      Bay,971-555-0100,Level 3,PORTLAND,2027-02-01,Nowhere
+      Cove,971-555-0100,Level 3,PORTLAND,2027-02-01,
+      Cove,971-555-0100 to 0099,Level 3,PORTLAND,2027-02-01,
+
+      """
+    printed = """
+      2,Peña,503-555-0100,503-555-0109,YES,YES,,"West Salem, OR","West Salem, OR",
+      3,,,,ERROR,ERROR,,,,order
+      4,Pena,503-555-0100,503-555-0100,NO,NO,,"West Salem, OR","Portland, OR",
+      5,Bay,,,ERROR,ERROR,,,,rate_center
+      6,Cove,971-555-0100,971-555-0100,YES,ERROR,,"Portland, OR","Portland, OR",
+      7,Cove,,,ERROR,ERROR,,,,numbers
+
+      """
+    expect run_orders(file) == printing_results(printed, exit_code: 1)
+  })
+}
+
 test "an orders file is read as a spreadsheet writes it" with scenarios {
   with_future_consolidations(() => {
     file = [
@@ -177,6 +205,12 @@ test "an order's name is printed as it was written, even if it looks like a form
     order = each("=1+1", "+1", "-1", "@Bay")
     expect run_orders("{orders_header}{order},503-555-0100,Acme Wireless,Ash,2020-01-01,\n")
       == printing_results("2,{order},503-555-0100,503-555-0100,YES,YES,,Ash,Ash,\n")
+  })
+}
+
+test "a file with just the required columns and no rows gives only the first line" with scenarios {
+  with_centers(three_towns, () => {
+    expect run_orders("order,numbers,carrier,destination,port_date\n") == printing_results("")
   })
 }
 

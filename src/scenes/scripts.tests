@@ -1,6 +1,6 @@
 // The conversation a line at a time, as a script has it, and the mistakes that end one.
 import server/scenarios { CommandResult, becomes_true, run_command, start_command }
-import ./fixtures { with_desk, with_lookalikes }
+import ./fixtures { three_towns, with_centers, with_desk, with_lookalikes }
 import ./steps { each_mistake, entered, long_request, screen }
 
 test "a request is answered line by line" with scenarios {
@@ -118,6 +118,138 @@ test "text without a comma is taken from the beginnings of words, or from one pi
         YES: on 2027-01-07 both are in West Salem, OR.
           Number's rate center: West Salem, OR (no consolidation applies)
           Destination: West Salem, OR (no consolidation applies)
+
+        Number:
+
+        """,
+    }
+  })
+}
+
+test "a center that's absorbed into one that's already gone follows it from its own date"
+    with scenarios {
+  consolidations = """
+    "Ash, OR","Birch, OR",2022-06-01
+    "Birch, OR","Cedar, OR",2020-01-01
+    """
+  with_centers(three_towns, consolidations, () => {
+    input = "503-555-0100\nharb\nbirch\n2022-05-31\n503-555-0100\nharb\nbirch\n2022-06-01\n"
+    expect run_command("ref", input: input) == CommandResult {
+      stdout: """
+        Number:
+          503-555-0100 is in Ash, OR
+        Losing carrier:
+          Harbor Fiber
+        Destination:
+          Birch, OR
+        Port date:
+        Move 503-555-0100 to Birch, OR, leaving Harbor Fiber?
+        NO: on 2022-05-31 the number is in Ash, OR, but the destination is in Cedar, OR.
+          Number's rate center: Ash, OR (no consolidation applies)
+          Destination: Birch, OR
+            absorbed into Cedar, OR on 2020-01-01
+
+        Number:
+          503-555-0100 is in Ash, OR
+        Losing carrier:
+          Harbor Fiber
+        Destination:
+          Birch, OR
+        Port date:
+        Move 503-555-0100 to Birch, OR, leaving Harbor Fiber?
+        YES: on 2022-06-01 both are in Cedar, OR.
+          Number's rate center: Ash, OR
+            absorbed into Birch, OR on 2022-06-01
+            absorbed into Cedar, OR on 2020-01-01
+          Destination: Birch, OR
+            absorbed into Cedar, OR on 2020-01-01
+
+        Number:
+
+        """,
+    }
+  })
+}
+
+test "a list shows nine names and counts the rest, and its last can be chosen" with scenarios {
+  zones = List.filled_by(12, at => "Zone {10 + at},,\n").join("")
+  with_centers("\"Ash, OR\",503-555,\n{zones}", () => {
+    input = "503-555-0100\nharb\nzone\n9\n"
+    expect run_command("ref", input: input) == CommandResult {
+      exit_code: 1,
+      stderr: "porting-desk: the input ended partway through a request\n",
+      stdout: """
+        Number:
+          503-555-0100 is in Ash, OR
+        Losing carrier:
+          Harbor Fiber
+        Destination:
+          1. Zone 10
+          2. Zone 11
+          3. Zone 12
+          4. Zone 13
+          5. Zone 14
+          6. Zone 15
+          7. Zone 16
+          8. Zone 17
+          9. Zone 18
+          And 3 more. Type more of the name to see them.
+        Destination (a number from the list, or a name):
+          Zone 18
+        Port date:
+
+        """,
+    }
+  })
+}
+
+test "a number may have any punctuation, and a search needs no accent or curly apostrophe"
+    with scenarios {
+  centers = """
+    "Peña Blanca, NM",505-555,
+    "O’Fallon, IL",,
+    "Ash, OR",541-555,
+    """
+  with_centers(centers, () => {
+    input = """
+      505555010.0
+      level
+      pena
+      2027-02-01
+      +1 (618) 555-0100
+      o'fallon
+      LEVEL 3
+      ash
+      2027-02-01
+
+      """
+    expect run_command("ref", input: input) == CommandResult {
+      stdout: """
+        Number:
+          505-555-0100 is in Peña Blanca, NM
+        Losing carrier:
+          Level 3
+        Destination:
+          Peña Blanca, NM
+        Port date:
+        Move 505-555-0100 to Peña Blanca, NM, leaving Level 3?
+        YES: on 2027-02-01 both are in Peña Blanca, NM.
+          Number's rate center: Peña Blanca, NM (no consolidation applies)
+          Destination: Peña Blanca, NM (no consolidation applies)
+
+        Number:
+          No rate center lists the prefix 618-555.
+        Number's rate center:
+          O’Fallon, IL
+        Losing carrier:
+          Level 3
+        Destination:
+          Ash, OR
+        Port date:
+        Move 618-555-0100 to Ash, OR, leaving Level 3?
+        NO: on 2027-02-01 the number is in O’Fallon, IL, but the destination is in Ash, OR.
+          Number's rate center: O’Fallon, IL (no consolidation applies)
+          Destination: Ash, OR (no consolidation applies)
 
         Number:
 
