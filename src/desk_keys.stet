@@ -5,7 +5,7 @@ part of desk
 pub fn Desk.completions(self, line: Str) -> List<Text> {
   spec heard = unicode.trim(line)
   claim match @stage {
-    _ if @is_choice(heard) => result.is_empty()
+    _ if @is_choosing(heard) => result.is_empty()
     :origin(_) | :destination(_, _, _) => offers_all(result, @reference.centers, heard)
     :carrier(_, _) => offers_all(result, @reference.carriers, heard)
     :number | :port_date(_, _, _, _) => result.is_empty()
@@ -47,16 +47,18 @@ fn Desk.may_fill_in(self, typed: Str, name: Text) -> Bool {
 // something else once their list is gone, so the name that they choose stands in for them.
 pub fn Desk.history_entry(self, line: Str) -> Text? {
   spec heard = unicode.trim(line)
-  claim if not @is_choice(heard) {
-    if line.is_blank() { result is none } else { result == line }
-  } else if parsed_int(heard) is some(choice) and 1 <= choice <= @offered.size {
-    result == @offered[choice - 1]
-  } else {
+  claim if @is_choosing(heard) {
+    result == @name_beside(heard)
+  } else if line.is_blank() {
     result is none
+  } else {
+    result == line
   }
 
   // With no list, that name means itself, even if it's all digits or is part of other names.
-  claim if @is_choice(heard) and result is some(name) and @names().interpret(name) returns meaning {
+  claim if @is_choosing(heard)
+      and result is some(name)
+      and @names().interpret(name) returns meaning {
     meaning == :certain(name)
   }
 

@@ -1,6 +1,22 @@
 // The terms that the desk's claims are stated in. None of them runs.
 part of desk
 
+// A list is in force, and what's typed is all digits.
+spec fn Desk.is_choosing(self, typed: Str) -> Bool {
+  not @offered.is_empty()
+    and not typed.is_empty()
+    and every byte in typed.bytes { '0' <= byte <= '9' }
+}
+
+// The name that's shown beside that number, if the list has it.
+spec fn Desk.name_beside(self, digits: Str) -> Str? {
+  if parsed_int(digits) is some(choice) and 1 <= choice <= @offered.size {
+    @offered[choice - 1]
+  } else {
+    none
+  }
+}
+
 spec fn Stage.has_listed_names(self, reference: Reference) -> Bool {
   centers = reference.centers.all
   carriers = reference.carriers.all
@@ -37,11 +53,8 @@ spec fn Desk.follows_number(self, typed: Str, reply: [Text]) -> Bool {
 
 // A name is settled only by its number in the list that's showing, or by a search that's certain.
 spec fn Desk.follows_name(self, before: Desk, typed: Str, reply: [Text]) -> Bool {
-  if not before.offered.is_empty() and every byte in typed.bytes { '0' <= byte <= '9' } {
-    if parsed_int(typed) is some(choice) and 1 <= choice <= before.offered.size {
-      return @has_settled(before, before.offered[choice - 1], reply)
-    }
-
+  if before.is_choosing(typed) {
+    if before.name_beside(typed) is some(name) { return @has_settled(before, name, reply) }
     return @stage == before.stage and @offered == before.offered
   }
 
@@ -72,7 +85,7 @@ spec fn Desk.follows_date(self, before: Desk, typed: Str, reply: [Text]) -> Bool
 
 // What's typed is the whole of the name or of one of its aliases, and answers the open question.
 spec fn Desk.is_answered_by(self, typed: Str, name: Str) -> Bool {
-  not typed.is_empty() and not @is_choice(typed) and match @stage {
+  not typed.is_empty() and not @is_choosing(typed) and match @stage {
     :origin(_) | :destination(_, _, _) => @reference.centers.means(typed, name)
     :carrier(_, _) => @reference.carriers.means(typed, name)
     :number | :port_date(_, _, _, _) => false
@@ -80,7 +93,7 @@ spec fn Desk.is_answered_by(self, typed: Str, name: Str) -> Bool {
 }
 
 // The name is echoed and recorded as the answer to the open question, and no other answer changes.
-spec fn Desk.has_settled(self, before: Desk, name: Text, reply: [Text]) -> Bool {
+spec fn Desk.has_settled(self, before: Desk, name: Str, reply: [Text]) -> Bool {
   @offered.is_empty() and reply.size == 1 and reply[0] == "  {name}" and match before.stage {
     :origin(number) => @stage == :carrier(number, name)
     :carrier(number, origin) => @stage == :destination(number, origin, name)
@@ -104,18 +117,16 @@ spec fn Desk.is_mistake(self, typed: Str) -> Bool {
   not typed.is_empty() and match @stage {
     :number => Number.parse(typed) is none
     :port_date(_, _, _, _) => Date.parse(typed) is none
-    _ if not @offered.is_empty() and every byte in typed.bytes { '0' <= byte <= '9' } =>
-      not (parsed_int(typed) is some(choice) and 1 <= choice <= @offered.size)
+    _ if @is_choosing(typed) => @name_beside(typed) is none
     :carrier(_, _) => @reference.carriers.interpret(typed) is :unknown
     :origin(_) | :destination(_, _, _) => @reference.centers.interpret(typed) is :unknown
   }
 }
 
 spec fn Desk.is_allowed_on(self, typed: Str) -> Bool {
-  known = @reference.consolidations
   @stage is :port_date(_, origin, _, destination)
     and Date.parse(typed) is some(date)
-    and known.final_center(origin, date) == known.final_center(destination, date)
+    and @reference.consolidations.are_joined(origin, destination, date)
 }
 
 // Only an answer starts at the margin, so nothing that's echoed can pass for one.
@@ -135,5 +146,5 @@ spec fn offers_all(completions: [Text], names: Names, typed: Str) -> Bool {
 
 // Entering this text settles the name, whether it's read as a number from the list or as a name.
 spec fn Desk.would_take(self, typed: Str, name: Text) -> Bool {
-  if @is_choice(typed) { @chosen(typed) == name } else { @names().find(typed) == name }
+  if @is_choosing(typed) { @name_beside(typed) == name } else { @names().find(typed) == name }
 }
