@@ -71,6 +71,22 @@ pub data Reply { lines: List<Text>, is_mistake: Bool = false }
 
 fn Reply.of_mistake(problem: Str) -> Reply { Reply { lines: ["  {problem}"], is_mistake: true } }
 
+// How Enter reads a line. Tab and Up go by this too, so that they can't disagree with it.
+type Reading =
+  | blank
+  | choice(name: Text)  // Digits that the list has.
+  | missing_choice      // Digits that it doesn't have.
+  | text                // A number, a date or a name, whichever is asked for.
+
+// While a list is in force, digits choose from it, and are never searched for. The search is left
+// to the caller, since it's slow among many names, and Up has no need of it.
+fn Desk.reading(self, typed: Str) -> Reading {
+  if typed.is_empty() { return :blank }
+  if @offered.is_empty() or not typed.bytes.all(byte => byte.is_digit()) { return :text }
+  choice = typed.to_int() else return :missing_choice
+  :choice(@offered.get(choice - 1) else return :missing_choice)
+}
+
 // Takes a line that the agent typed.
 pub fn Desk.hear(edit self, line: Str) -> Reply {
   spec before = old self
@@ -109,18 +125,14 @@ pub fn Desk.hear(edit self, line: Str) -> Reply {
   }
 
   typed = unicode.trim(line)
-  if typed.is_empty() { return Reply { lines: [] } }
-  stage = copy @stage
-  match stage {
-    :number => @hear_number(typed)
-    :origin(_) | :carrier(_, _) | :destination(_, _, _) => @hear_name(typed)
-    :port_date(number, origin, carrier, destination) => {
-      port_date = Date.read(typed)
-        else return Reply.of_mistake("{quoted(typed)} isn't a date such as 2027-01-31.")
-      decision = moves.decide(@reference.consolidations, origin, destination, port_date)
-      @stage = :number
-      heading = "Move {number} to {destination}, leaving {carrier}?"
-      Reply { lines: [heading] + decision.lines() + [""] }
+  match @reading(typed) {
+    :blank => Reply { lines: [] }
+    :choice(name) => @settle(name)
+    :missing_choice => Reply.of_mistake("The list has no number {typed}.")
+    :text => match @stage {
+      :number => @hear_number(typed)
+      :origin(_) | :carrier(_, _) | :destination(_, _, _) => @hear_name(typed)
+      :port_date(_, _, _, _) => @hear_date(typed)
     }
   }
 }
@@ -144,26 +156,38 @@ fn Desk.hear_number(edit self, typed: Str) -> Reply {
 
 fn Desk.hear_name(edit self, typed: Str) -> Reply {
   proved require @stage is :origin(_) | :carrier(_, _) | :destination(_, _, _)
-  proved require not typed.is_empty()
+  proved require not @is_choosing(typed)
   claim identical(@reference, old @reference)
   claim @follows_name(old self, typed, result.lines)
   claim are_indented(result.lines)
 
-  meaning: names.Meaning = if @is_choice(typed) {
-    :certain(@chosen(typed) else return Reply.of_mistake("The list has no number {typed}."))
-  } else {
-    @names().interpret(typed)
-  }
-
-  match meaning {
-    :certain(name) => {
-      @offered = []
-      @stage = @stage.with_name(name)
-      Reply { lines: ["  {name}"] }
-    }
+  match @names().interpret(typed) {
+    :certain(name) => @settle(name)
     :one_of(matches) => Reply { lines: @offer(matches) }
     :unknown => Reply.of_mistake("Nothing matches {quoted(typed)}.")
   }
+}
+
+fn Desk.hear_date(edit self, typed: Str) -> Reply {
+  proved require @stage is :port_date(_, _, _, _)
+
+  :port_date(number, origin, carrier, destination) =
+    copy @stage else panic("this question doesn't ask for a date")
+  port_date = Date.read(typed)
+    else return Reply.of_mistake("{quoted(typed)} isn't a date such as 2027-01-31.")
+  decision = moves.decide(@reference.consolidations, origin, destination, port_date)
+  @stage = :number
+  heading = "Move {number} to {destination}, leaving {carrier}?"
+  Reply { lines: [heading] + decision.lines() + [""] }
+}
+
+// Takes the name as the answer to the open question.
+fn Desk.settle(edit self, name: Text) -> Reply {
+  proved require @stage.accepts(name, @reference)
+
+  @offered = []
+  @stage = @stage.with_name(name)
+  Reply { lines: ["  {name}"] }
 }
 
 fn Desk.offer(edit self, matches: [Text]) -> List<Text> {
@@ -190,16 +214,6 @@ fn Stage.with_name(self, name: Str) -> Stage {
     :destination(number, origin, carrier) => :port_date(number, origin, carrier, name)
     :number | :port_date(_, _, _, _) => panic("this question doesn't ask for a name")
   }
-}
-
-// While a list is showing, digits choose from it, and are never searched for.
-fn Desk.is_choice(self, typed: Str) -> Bool {
-  not @offered.is_empty() and not typed.is_empty() and typed.bytes.all(byte => byte.is_digit())
-}
-
-fn Desk.chosen(self, digits: Str) -> Str? {
-  choice = try digits.to_int()
-  try @offered.get(choice - 1)
 }
 
 fn Desk.names(self) -> read Names {

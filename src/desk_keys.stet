@@ -21,7 +21,8 @@ pub fn Desk.completions(self, line: Str) -> List<Text> {
   claim if result.size > 1 { result[result.size - 1].is_empty() }
 
   typed = unicode.trim(line)
-  if @is_choice(typed) or @stage is :number | :port_date(_, _, _, _) { return [] }
+  if @stage is :number | :port_date(_, _, _, _) { return [] }
+  if @reading(typed) is :choice(_) | :missing_choice { return [] }
   matches: List<Text> = if @names().find_alias(typed) is some(name) {
     [name]
   } else {
@@ -40,7 +41,9 @@ pub fn Desk.completions(self, line: Str) -> List<Text> {
 
 // A name that's all digits would choose from the list, once it was filled in.
 fn Desk.may_fill_in(self, typed: Str, name: Text) -> Bool {
-  not typed.is_empty() and @names().interpret(typed) == :certain(name) and not @is_choice(name)
+  @reading(typed) is :text
+    and @names().interpret(typed) == :certain(name)
+    and @reading(name) is :text
 }
 
 // What Up should recall for a line that's about to be heard, if anything. Digits would mean
@@ -62,7 +65,9 @@ pub fn Desk.history_entry(self, line: Str) -> Text? {
     meaning == :certain(name)
   }
 
-  typed = unicode.trim(line)
-  if @is_choice(typed) { return try @chosen(typed) }
-  if line.is_blank() { none } else { line }
+  match @reading(unicode.trim(line)) {
+    :choice(name) => name
+    :missing_choice => none
+    :blank | :text => if line.is_blank() { none } else { line }
+  }
 }
