@@ -23,7 +23,7 @@ pub fn Desk.completions(self, line: Str) -> List<Text> {
   typed = unicode.trim(line)
   if @stage is :number | :port_date(_, _, _, _) { return [] }
   if @reading(typed) is :choice(_) | :missing_choice { return [] }
-  matches: List<Text> = if @names().find_alias(typed) is some(name) {
+  matches: List<Text> = if @names().find_by_alias_only(typed) is some(name) {
     [name]
   } else {
     @names().matches(typed)

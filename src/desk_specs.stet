@@ -136,7 +136,7 @@ spec fn are_indented(lines: [Text]) -> Bool {
 
 // A whole alias offers its listed name, and anything else offers all of its matches.
 spec fn offers_all(completions: [Text], names: Names, typed: Str) -> Bool {
-  if names.find_alias(typed) is some(name) {
+  if names.find_by_alias_only(typed) is some(name) {
     return completions == [name] or completions == [name, ""]
   }
 
@@ -146,5 +146,9 @@ spec fn offers_all(completions: [Text], names: Names, typed: Str) -> Bool {
 
 // Entering this text settles the name, whether it's read as a number from the list or as a name.
 spec fn Desk.would_take(self, typed: Str, name: Text) -> Bool {
-  if @is_choosing(typed) { @name_beside(typed) == name } else { @names().find(typed) == name }
+  if @is_choosing(typed) {
+    @name_beside(typed) == name
+  } else {
+    @names().find_by_name(typed) == name
+  }
 }

@@ -37,7 +37,7 @@ pub fn Names.add(edit self, name: Str) -> Bool {
 }
 
 // Finds a whole name, in any case, and returns it as the list spells it.
-pub fn Names.find(self, name: Str) -> Str? {
+pub fn Names.find_by_name(self, name: Str) -> Str? {
   claim if result is some(found) { @all.has(found) and is_same_name(found, name) }
   claim every listed in @all {
     if is_same_name(listed, name) { result == listed }
@@ -50,14 +50,15 @@ pub fn Names.find(self, name: Str) -> Str? {
 pub fn Names.add_alias(edit self, alias: Str, position: Size) -> Bool {
   require position < @all.size
   claim @all == old @all
-  claim result == ((old self).identify(alias) is none or (old self).means(alias, @all[position]))
+  claim result
+    == ((old self).find_by_name_or_alias(alias) is none or (old self).means(alias, @all[position]))
   claim every written: Text, name: Text {
     @means(written, name)
       == ((old self).means(written, name)
         or (result and is_same_name(written, alias) and name == @all[position]))
   }
 
-  if @identify(alias) is some(meant) { return meant == @all[position] }
+  if @find_by_name_or_alias(alias) is some(meant) { return meant == @all[position] }
   @alias_positions[unicode.name_key(alias)] = position
   true
 }
@@ -71,22 +72,22 @@ pub spec fn Names.means(self, written: Str, name: Str) -> Bool {
 }
 
 // Finds a whole name or a whole alias, in any case, and returns the listed name.
-pub fn Names.identify(self, written: Str) -> Str? {
+pub fn Names.find_by_name_or_alias(self, written: Str) -> Str? {
   claim if result is some(found) { @all.has(found) and @means(written, found) }
   claim every name: Text {
     if @means(written, name) { result == name }
   }
 
   // No alias hides a listed name.
-  claim if @find(written) is some(listed) { result == listed }
+  claim if @find_by_name(written) is some(listed) { result == listed }
 
   key = unicode.name_key(written)
   @all[try (@positions.get(key) else @alias_positions.get(key))]
 }
 
 // Finds a whole alias that isn't a listed name too, and returns the name that it means.
-pub fn Names.find_alias(self, written: Str) -> Str? {
-  if @find(written) is none { @identify(written) } else { none }
+pub fn Names.find_by_alias_only(self, written: Str) -> Str? {
+  if @find_by_name(written) is none { @find_by_name_or_alias(written) } else { none }
 }
 
 // The names that have the letters of each typed word in order, best first.
@@ -109,7 +110,9 @@ pub fn Names.interpret(self, typed: Str) -> Meaning {
   }
 
   // No name is taken because a typed word, such as a state, happens to be inside another word.
-  claim if result is :certain(name) and @identify(typed) is none { is_no_coincidence(name, typed) }
+  claim if result is :certain(name) and @find_by_name_or_alias(typed) is none {
+    is_no_coincidence(name, typed)
+  }
 
   // A town and its state are never taken for a name that doesn't begin with them.
   claim if result is :certain(name) and text_search.fold(typed).has(',') {
@@ -119,9 +122,9 @@ pub fn Names.interpret(self, typed: Str) -> Meaning {
   // A whole name is always taken. So is a whole alias, unless the rule above has the desk ask
   // first. A partial name is taken exactly when it has a lone match that's clear, and otherwise the
   // agent is offered all of its matches.
-  claim if @find(typed) is some(whole) {
+  claim if @find_by_name(typed) is some(whole) {
     result == :certain(whole)
-  } else if @identify(typed) is some(meant) {
+  } else if @find_by_name_or_alias(typed) is some(meant) {
     if text_search.fold(typed).has(',') and not is_clear(meant, typed) {
       result is :one_of(offered) and offered == [meant]
     } else {
@@ -136,8 +139,8 @@ pub fn Names.interpret(self, typed: Str) -> Meaning {
     }
   }
 
-  if @find(typed) is some(name) { return :certain(name) }
-  if @find_alias(typed) is some(name) {
+  if @find_by_name(typed) is some(name) { return :certain(name) }
+  if @find_by_alias_only(typed) is some(name) {
     // "Salem, OR" may be meant as a town of its own, even if it's an alias of West Salem, OR.
     must_ask = text_search.fold(typed).has(',') and not is_clear_match(name, typed)
     return if must_ask { :one_of([name]) } else { :certain(name) }

@@ -14,7 +14,7 @@ test "a name is listed once, whatever its case" {
   var names = centers()
   expect not names.add("SALEM")
   expect names.all == centers().all
-  expect names.find(" salem ") == "Salem" and names.find("sale") is none
+  expect names.find_by_name(" salem ") == "Salem" and names.find_by_name("sale") is none
 }
 
 test "a whole name is taken even if it's part of another" {

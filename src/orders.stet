@@ -107,12 +107,13 @@ fn Cells.content(self, reference: Reference, is_duplicate: Bool) -> Content {
 
   if @order.is_empty() or printf.replace_control_chars(@order) != @order { return :bad(:order) }
   numbers = Range.parse(@numbers) else return :bad(:numbers)
-  if reference.carriers.identify(@carrier) is none { return :bad(:carrier) }
-  destination = reference.centers.identify(@destination) else return :bad(:destination)
+  if reference.carriers.find_by_name_or_alias(@carrier) is none { return :bad(:carrier) }
+  destination = reference.centers.find_by_name_or_alias(@destination) else return :bad(:destination)
   port_date = Date.read(@port_date) else return :bad(:port_date)
   var rate_center: Text? = none
   if not @rate_center.is_empty() {
-    rate_center = reference.centers.identify(@rate_center) else return :bad(:rate_center)
+    rate_center =
+      reference.centers.find_by_name_or_alias(@rate_center) else return :bad(:rate_center)
   }
 
   if is_duplicate { return :bad(:duplicate) }

@@ -171,7 +171,8 @@ fn add_aliases(edit names: Names, row: Row, position: Size) {
     }
 
     if not names.add_alias(alias, position) {
-      meant = names.identify(alias) else panic("only an alias that means a name is turned down")
+      meant = names.find_by_name_or_alias(alias)
+        else panic("only an alias that means a name is turned down")
       fail row.error("the alias \"{alias}\" already means \"{meant}\"")
     }
   }
@@ -282,6 +283,6 @@ fn Row.center(self, column: Size, centers: Names) -> Text {
     centers.all.has(result) and is_same_name(result, @cell(column))
   }
 
-  centers.find(@cells[column])
+  centers.find_by_name(@cells[column])
     else fail @error("\"{@cells[column]}\" isn't in {File.rate_centers.file_name}")
 }

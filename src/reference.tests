@@ -134,8 +134,9 @@ test "each alias is trimmed, and a blank one is ignored" {
   carriers = "Aliases,name\n\" ;Apex Tel ;;\u{a0}Añil, Inc.\t;\n\u{3000};\",Acme\n,Bolt\n"
   names = Reference.parse(good_centers, carriers, header).carriers
   expect names.all == ["Acme", "Bolt"]
-  expect names.identify(each("apex tel", "AÑIL, INC.", "An\u{303}il, Inc.", "acme")) == "Acme"
-  expect names.identify(each("", " ", ";", "Apex", "Apex  Tel", "Anil, Inc.")) is none
+  expect names.find_by_name_or_alias(each("apex tel", "AÑIL, INC.", "An\u{303}il, Inc.", "acme"))
+    == "Acme"
+  expect names.find_by_name_or_alias(each("", " ", ";", "Apex", "Apex  Tel", "Anil, Inc.")) is none
 }
 
 test "an alias with a control character is refused" {
@@ -162,8 +163,8 @@ test "an alias may be repeated for its own name, or be shared by a center and a 
     header,
   )
   written = each("Apex", "Ash", "Acme")
-  expect reference.centers.identify(written) == "Ash"
-    and reference.carriers.identify(written) == "Acme"
+  expect reference.centers.find_by_name_or_alias(written) == "Ash"
+    and reference.carriers.find_by_name_or_alias(written) == "Acme"
 }
 
 test "a consolidation can't give a center by its alias" {
@@ -174,7 +175,8 @@ test "a consolidation can't give a center by its alias" {
 
 test "a column of aliases among the consolidations is ignored, as any other is" {
   text = "absorbed,into,effective,aliases\nBirch,Cedar,2020-01-01,BRCH; a\u{1b}b\n"
-  expect Reference.parse(good_centers, good_carriers, text).centers.identify("BRCH") is none
+  expect Reference.parse(good_centers, good_carriers, text).centers.find_by_name_or_alias("BRCH")
+    is none
 }
 
 test "bad prefixes are refused" {
