@@ -109,11 +109,6 @@ pub fn Names.interpret(self, typed: Str) -> Meaning {
     not offered.is_empty() and every name in offered { @all.has(name) }
   }
 
-  // No name is taken because a typed word, such as a state, happens to be inside another word.
-  claim if result is :certain(name) and @find_by_name_or_alias(typed) is none {
-    is_no_coincidence(name, typed)
-  }
-
   // A town and its state are never taken for a name that doesn't begin with them.
   claim if result is :certain(name) and text_search.fold(typed).has(',') {
     is_same_name(name, typed) or text_search.fold(name).starts_with(text_search.fold(typed))
@@ -154,16 +149,6 @@ pub fn Names.interpret(self, typed: Str) -> Meaning {
   }
 }
 
-// What's typed is in the name in one piece, or else it has no comma, and its words all begin words.
-spec fn is_no_coincidence(name: Str, typed: Str) -> Bool {
-  folded = text_search.fold(name)
-  wanted = text_search.fold(typed)
-  folded.contains(wanted)
-    or (not wanted.has(',') and every word in wanted.word_list() {
-      any own in folded.word_list() { own.starts_with(word) }
-    })
-}
-
 // Text with a comma begins the name. Other text is in it in one piece, or begins its words.
 spec fn is_clear(name: Str, typed: Str) -> Bool {
   folded = text_search.fold(name)
@@ -190,7 +175,6 @@ spec fn begin_own_words(typed: [[u8]], own: [[u8]]) -> Bool {
 // agent has to confirm one even if it's the only one. "Portland, OR" matches Portland, ME.
 fn is_clear_match(name: Str, typed: Str) -> Bool {
   claim result == is_clear(name, typed)
-  claim if result { is_no_coincidence(name, typed) }
 
   folded = text_search.fold(name)
   wanted = text_search.fold(typed)
