@@ -23,19 +23,14 @@ pub fn Desk.completions(self, line: Str) -> List<Text> {
   typed = unicode.trim(line)
   if @stage is :number | :port_date(_, _, _, _) { return [] }
   if @reading(typed) is :choice(_) | :missing_choice { return [] }
-  matches: List<Text> = if @names().find_by_alias_only(typed) is some(name) {
-    [name]
-  } else {
-    @names().matches(typed)
-  }
-
-  match matches {
+  candidates = @names().candidates(typed)
+  match candidates {
     [] => []
-    [only] if @may_fill_in(typed, only) => matches
+    [only] if @may_fill_in(typed, only) => candidates
 
     // The editor would also fill in a beginning that they all share, which may be a whole name. A
     // blank shares none, so it lists them.
-    else => matches + [""]
+    else => candidates + [""]
   }
 }
 

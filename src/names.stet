@@ -100,6 +100,11 @@ pub fn Names.matches(self, typed: Str) -> List<Text> {
   query.best_match_indexes(@folded, @all.size).map(position => copy @all[position])
 }
 
+// The names that what's typed may mean: a whole alias's listed name, or else all of its matches.
+pub fn Names.candidates(self, typed: Str) -> List<Text> {
+  if @find_by_alias_only(typed) is some(name) { [name] } else { @matches(typed) }
+}
+
 pub type Meaning = certain(Text) | one_of(List<Text>) | unknown
 
 pub fn Names.interpret(self, typed: Str) -> Meaning {
@@ -135,19 +140,38 @@ pub fn Names.interpret(self, typed: Str) -> Meaning {
   }
 
   if @find_by_name(typed) is some(name) { return :certain(name) }
-  if @find_by_alias_only(typed) is some(name) {
-    // "Salem, OR" may be meant as a town of its own, even if it's an alias of West Salem, OR.
-    must_ask = text_search.fold(typed).has(',') and not is_clear_match(name, typed)
-    return if must_ask { :one_of([name]) } else { :certain(name) }
-  }
-
-  matches = @matches(typed)
-  match matches {
+  candidates = @candidates(typed)
+  match candidates {
     [] => :unknown
-    [only] if is_clear_match(only, typed) => :certain(only)
-    else => :one_of(matches)
+    [only] if @may_take(only, typed) => :certain(only)
+    else => :one_of(candidates)
   }
 }
+
+// Whether a lone candidate is taken without asking. A match may be chance, as when the name that
+// was meant is mistyped or isn't listed: "Portland, OR" matches Portland, ME.
+fn Names.may_take(self, name: Str, typed: Str) -> Bool {
+  claim result
+    == (is_clear(name, typed) or (@means(typed, name) and not text_search.fold(typed).has(',')))
+
+  folded = text_search.fold(name)
+  wanted = text_search.fold(typed)
+
+  // Text with a comma names a town and its state, so "Salem, OR" may not mean West Salem, OR, even
+  // if it's that name's alias.
+  if wanted.has(',') { return folded.starts_with(wanted) }
+  if folded.contains(wanted) or @find_by_name_or_alias(typed) == name { return true }
+
+  // Each typed word has to begin a word of its own, so "newark ne" doesn't mean Newark, NJ.
+  name_words = folded.words().list()
+  typed_words = wanted.words().list()
+
+  // That can be done exactly when no typed word begins more of the typed words than of the name's.
+  proof pairing_is_counting(wanted.word_list(), folded.word_list())
+  typed_words.all(word => count_starting(word, typed_words) <= count_starting(word, name_words))
+}
+
+fn count_starting(start: Str, words: [Str]) -> Int { words.count(word => word.starts_with(start)) }
 
 // Text with a comma begins the name. Other text is in it in one piece, or begins its words.
 spec fn is_clear(name: Str, typed: Str) -> Bool {
@@ -170,26 +194,3 @@ spec fn begin_own_words(typed: [[u8]], own: [[u8]]) -> Bool {
     }
   }
 }
-
-// Other matches may be chance, as when the name that was meant is mistyped or isn't listed, so the
-// agent has to confirm one even if it's the only one. "Portland, OR" matches Portland, ME.
-fn is_clear_match(name: Str, typed: Str) -> Bool {
-  claim result == is_clear(name, typed)
-
-  folded = text_search.fold(name)
-  wanted = text_search.fold(typed)
-
-  // Text with a comma names a town and its state, so "Salem, OR" doesn't mean West Salem, OR.
-  if wanted.has(',') { return folded.starts_with(wanted) }
-  if folded.contains(wanted) { return true }
-
-  // Each typed word has to begin a word of its own, so "newark ne" doesn't mean Newark, NJ.
-  name_words = folded.words().list()
-  typed_words = wanted.words().list()
-
-  // That can be done exactly when no typed word begins more of the typed words than of the name's.
-  proof pairing_is_counting(wanted.word_list(), folded.word_list())
-  typed_words.all(word => count_starting(word, typed_words) <= count_starting(word, name_words))
-}
-
-fn count_starting(start: Str, words: [Str]) -> Int { words.count(word => word.starts_with(start)) }

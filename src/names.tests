@@ -202,7 +202,8 @@ fn begin_different_words(typed: [Str], own: [Str]) -> Bool {
 
 data Alias { written: Text, name: Text }
 
-// A slow model of the rules in NOTES.md, for lower-case ASCII. It lists matches alphabetically.
+// A slow model of the rules on names and aliases, for lower-case ASCII. It lists matches
+// alphabetically.
 fn model_meaning(listed: [Text], aliases: [Alias], typed: Str) -> Meaning {
   if listed.any(name => name == typed) { return :certain(typed) }
   if aliases.first_where(alias => alias.written == typed) is some(alias) {
