@@ -1,4 +1,5 @@
 // A list of names, and which of them an alias or a partial name means.
+import printf
 import text_search
 import unicode
 import extra/fuzzy
@@ -20,6 +21,10 @@ pub type Names {
 
 // The two differ at most in case, in the space around them and in how an accent is encoded.
 pub spec fn is_same_name(a: Str, b: Str) -> Bool { unicode.name_key(a) == unicode.name_key(b) }
+
+// A line break or an escape in a name could pass for a part of the answer. Line separators and
+// marks that change the direction of text count too.
+pub fn has_control_character(name: Str) -> Bool { printf.replace_control_chars(name) != name }
 
 pub fn Names.new() -> Names { Names {} }
 

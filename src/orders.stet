@@ -1,9 +1,9 @@
 // Reads a file of port orders, and finds each row's problem, if it has one.
-import printf
 import time { Date }
 import unicode
 import ./csv_file
 import ./duplicates { Listing }
+import ./names { has_control_character }
 import ./phone { Number, Range }
 import ./reference { Reference }
 
@@ -105,7 +105,7 @@ fn Cells.listing(self) -> Listing {
 fn Cells.content(self, reference: Reference, is_duplicate: Bool) -> Content {
   claim if result is :good(request) { @asks_for(request, reference) and not is_duplicate }
 
-  if @order.is_empty() or printf.replace_control_chars(@order) != @order { return :bad(:order) }
+  if @order.is_empty() or has_control_character(@order) { return :bad(:order) }
   numbers = Range.parse(@numbers) else return :bad(:numbers)
   if reference.carriers.find_by_name_or_alias(@carrier) is none { return :bad(:carrier) }
   destination = reference.centers.find_by_name_or_alias(@destination) else return :bad(:destination)

@@ -1,10 +1,9 @@
 // Reads the three reference files, and refuses them if they don't make sense together.
-import printf
 import time { Date }
 import unicode
 import ./consolidations { Conflict, Consolidation, Consolidations }
 import ./csv_file
-import ./names { Names, is_same_name }
+import ./names { Names, has_control_character, is_same_name }
 import ./phone { Number, Prefix }
 
 pub table File   | file_name: Str       | columns: [Str] {
@@ -133,12 +132,7 @@ fn read_names(file: File, rows: [Row]) -> Names {
   for row in rows {
     name = row.cells[0]
     if name.is_empty() { fail row.error("the name is blank") }
-
-    // A line break or an escape in a name could pass for a part of the answer.
-    if printf.replace_control_chars(name) != name {
-      fail row.error("the name has a control character")
-    }
-
+    if has_control_character(name) { fail row.error("the name has a control character") }
     if not names.add(name) { fail row.error("\"{name}\" is listed twice") }
   }
 
@@ -166,10 +160,7 @@ fn add_aliases(edit names: Names, row: Row, position: Size) {
   }
 
   for alias in row.aliases {
-    if printf.replace_control_chars(alias) != alias {
-      fail row.error("an alias has a control character")
-    }
-
+    if has_control_character(alias) { fail row.error("an alias has a control character") }
     if not names.add_alias(alias, position) {
       meant = names.find_by_name_or_alias(alias)
         else panic("only an alias that means a name is turned down")
