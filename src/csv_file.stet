@@ -2,33 +2,37 @@
 import csv
 import unicode
 
-// The line that a row begins on, counting from 1, and its cells.
-pub data Row { line: Size, cells: List<Text> }
-
 pub data Malformed { problem: Text }
 
-// Returns each row's cells in the columns and then the optional ones, trimmed. An optional column
-// that's missing is blank, and any other columns are ignored.
-pub fn read_rows(text: Str, columns: [Str], optional_columns: [Str] = []) -> List<Row> {
-  var rows = List<Row>()
+// Returns what `make_row` makes of each row. That's given the line where the row begins, counting
+// from 1, and its cells in these columns, trimmed. Those of the columns that are `optional` may be
+// missing, and are then blank. Any other columns are ignored.
+pub fn read_rows<T: Owned, n>(
+  text: Str,
+  columns: [Str; n],
+  optional: [Str] = [],
+  make_row: fn(Size, [Str; n]) -> T,
+) -> List<T> {
+  var rows = List<T>()
   {
     var reader = csv.named_reader(text, ',')
     refuse_ditto_marks(reader.names, reader.line)
     reader.rename_columns(name => unicode.name_key(name))
-    if columns.first_where(column => not reader.names.has(column)) is some(missing) {
-      fail Malformed { problem: "the first line has no column called \"{missing}\"" }
+    for column in columns {
+      if not reader.names.has(column) and not optional.has(column) {
+        fail Malformed { problem: "the first line has no column called \"{column}\"" }
+      }
     }
 
-    positions = (columns + optional_columns).map(column => reader.names.find(column))
+    positions = columns.map(column => reader.names.find(column))
     while reader.next() {
       refuse_ditto_marks(reader.row, reader.line)
-      cells = positions.map(position => if position is some(at) {
-        copy unicode.trim(reader.row[at])
-      } else {
-        ""
-      })
+      var cells: [Str; n] = [""; n]
+      for column, position in positions {
+        if position is some(at) { cells[column] = unicode.trim(reader.row[at]) }
+      }
 
-      rows.push(Row { line: reader.line, cells })
+      rows.push(make_row(reader.line, cells))
     }
   } catch csv.ParseError(e) {
     fail Malformed { problem: "{e}" }

@@ -1,12 +1,20 @@
+// Each row's line, and its name.
+fn read_names(text: Str) -> List<(Size, Text)> {
+  read_rows(text, ["name"], (line, [name]) => (line, copy name))
+}
+
 test "an optional column is read if it's there, and is blank if it isn't" {
-  expect read_rows(" Note,name\n hi ,Ash\n", ["name"], ["note"])
-    == [Row { line: 2, cells: ["Ash", "hi"] }]
-  expect read_rows("name\nAsh\n", ["name"], ["note"]) == [Row { line: 2, cells: ["Ash", ""] }]
+  (text, expected) = each((" Note,name\n hi ,Ash\n", "hi"), ("name\nAsh\n", ""))
+  rows = read_rows(text, ["name", "note"], optional: ["note"], (line, [name, note]) => {
+    (line, copy name, copy note)
+  })
+
+  expect rows == [(2, "Ash", expected)]
 }
 
 test "a row's line counts blank lines, and line breaks inside cells" {
   text = "\nname\n\"A\n\nsh\"\n\n\nBirch\nCedar".replace("\n", each("\n", "\r\n"))
-  expect read_rows(text, ["name"]).map(row => row.line) == [3, 8, 9]
+  expect read_names(text).map(((line, _)) => line) == [3, 8, 9]
 }
 
 // What a person may put in a column that's ignored. A ditto mark isn't quoted, as it should be.
@@ -26,8 +34,8 @@ test "ditto marks never hide a row, wherever they are" (lines: NotedLines) {
   for at, (before, after) in lines { written.push("{before.written},{names[at]},{after.written}") }
 
   text = written.join(each("\n", "\r\n")) + each("", "\n")
-  rows = read_rows(text, ["name"]) catch Malformed(_) { return }
-  expect rows.map(row => copy row.cells[0]) == names[1..]
+  rows = read_names(text) catch Malformed(_) { return }
+  expect rows.map(((_, name)) => copy name) == names[1..]
 }
 
 table Piece | written: Str {
@@ -54,7 +62,7 @@ test "a cell is refused exactly when it has several lines, and begins with a com
 
   first = pieces.first_where(piece => piece is not (:space | :wide))
   if pieces.any(piece => piece is :lf | :crlf) and first is some(:comma | :lf | :crlf) {
-    _ = read_rows(text, ["name"]) catch e {
+    _ = read_names(text) catch e {
       expect e.problem.starts_with("line {line}: ")
       return
     }
@@ -62,5 +70,5 @@ test "a cell is refused exactly when it has several lines, and begins with a com
     panic("the file wasn't refused")
   }
 
-  expect read_rows(text, ["name"]).size == 2
+  expect read_names(text).size == 2
 }

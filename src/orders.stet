@@ -36,26 +36,27 @@ type Cells {
   rate_center: Text,
 }
 
-const columns: [Str] = ["order", "numbers", "carrier", "destination", "port_date"]
-
 fn read_cells(text: Str) -> List<Cells> {
-  var written = List<Cells>()
-  for row in csv_file.read_rows(text, columns, optional_columns: ["rate_center"]) {
-    if row.cells.all(cell => cell.is_empty()) { continue }
-    [order, numbers, carrier, destination, port_date, rate_center] =
-      row.cells else panic("a row has a cell for each column")
-    written.push(Cells {
-      line: row.line,
-      order,
-      numbers,
-      carrier,
-      destination,
-      port_date,
-      rate_center,
-    })
-  }
+  var written = csv_file.read_rows(
+    text,
+    ["order", "numbers", "carrier", "destination", "port_date", "rate_center"],
+    optional: ["rate_center"],
+    (line, [order, numbers, carrier, destination, port_date, rate_center]) => {
+      Cells { line, order, numbers, carrier, destination, port_date, rate_center }
+    },
+  )
 
+  written.retain(cells => not cells.are_blank())
   written
+}
+
+fn Cells.are_blank(self) -> Bool {
+  @order.is_empty()
+    and @numbers.is_empty()
+    and @carrier.is_empty()
+    and @destination.is_empty()
+    and @port_date.is_empty()
+    and @rate_center.is_empty()
 }
 
 fn rows_from(written: [Cells], reference: Reference) -> List<Row> {

@@ -66,10 +66,10 @@ test "each cell comes back as it was written, but for the space around it" (
   for (name, prefixes) in odd + cells { writer.write_row([name, "x", prefixes, "y", name]) }
   text = writer.take_text()
   if cells.any(((name, prefixes)) => looks_like_dittos(name) or looks_like_dittos(prefixes)) {
-    expect read_rows(:rate_centers, text) fails BadFile { file: :rate_centers, .. }
+    expect read_center_rows(text) fails BadFile { file: :rate_centers, .. }
   } else {
-    expect read_rows(:rate_centers, text).map(found => copy found.cells)
-      == (odd + cells).map(((name, prefixes)) => trimmed([name, prefixes]))
+    expect read_center_rows(text).map(found => (copy found.name, copy found.prefixes))
+      == (odd + cells).map(((name, prefixes)) => (trimmed(name), trimmed(prefixes)))
   }
 }
 
@@ -78,7 +78,7 @@ fn looks_like_dittos(cell: Str) -> Bool {
     and cell.char_list().first_where(c => c == '\n' or not c.is_space()) is some(',' | '\n')
 }
 
-fn trimmed(cells: [Str]) -> List<Text> { cells.map(cell => copy unicode.trim(cell)) }
+fn trimmed(cell: Str) -> Text { unicode.trim(cell) }
 
 test "a column that's named twice is refused, since either could be the one that's meant" {
   expect refusal(consolidations: "absorbed,into,effective,{each("effective", " Effective")}\n")
