@@ -5,13 +5,13 @@
 import cli
 import io
 import screen_io
-import system
 import terminal
 import extra/prompt
 import extra/term_ui
 import ./csv_file { Malformed }
 import ./desk { Desk, Question, Reply }
 import ./orders { Row }
+import ./outcome { Outcome, report }
 import ./reference { BadFile, File, Reference }
 import ./results { Answer, Checker, Result }
 import ./results_csv
@@ -116,11 +116,6 @@ fn serve(edit desk: Desk) {
   }
 }
 
-// Prints the message on standard error, with any control characters escaped, and returns the code.
-fn report_error(exit_code: u8, message: Str) -> u8 {
-  io.report(exit_code, "porting-desk: {system.unquoted_line(message)}")
-}
-
 spec fn printed_row(row: Row, found: [Result], order_answer: Answer) -> [u8] {
   printed_form(found.map(one => results_csv.line(row, one, order_answer)))
 }
@@ -141,18 +136,21 @@ fn print_row(row: Row, found: [Result], order_answer: Answer) {
   }
 }
 
-// Returns the exit code. The whole file is read before anything is printed.
-fn check_orders(file: cli.File, take reference: Reference) -> u8 {
-  claim if result == 2 { Console.print never called }
+// The whole file is read before anything is printed.
+fn check_orders(file: cli.File, take reference: Reference) -> Outcome {
+  claim if result is :refused { Console.print never called }
 
   // Otherwise it prints every result of every row that was read, in order, and nothing else.
-  claim if result != 2 {
+  claim if result is not :refused {
     any orders.parse(_, _) returned parsed {
       any Checker.order_answers(used, _) returned found {
         io.printed() == printed_results(used, parsed, found)
       }
     }
   }
+
+  // The exit code tells those two apart.
+  claim (result is :refused) == (result.exit_code == 2)
 
   // A result is only written with the answer of its own row's order.
   claim before results_csv.line(row, _, order_answer) {
@@ -161,8 +159,8 @@ fn check_orders(file: cli.File, take reference: Reference) -> u8 {
 
   rows = orders.parse(io.read_text(file.path()), reference) catch e {
     return match e {
-      Malformed(bad) => report_error(2, "{file.text()}: {bad.problem}")
-      io.Error(unreadable) => report_error(2, "{unreadable}")
+      Malformed(bad) => report(:refused, "{file.text()}: {bad.problem}")
+      io.Error(unreadable) => report(:refused, "{unreadable}")
     }
   }
 
@@ -176,16 +174,15 @@ fn check_orders(file: cli.File, take reference: Reference) -> u8 {
     print_row(row, checker.results(row), order_answer)
   }
 
-  if answers.any((_, answer) => answer == :error) { 1 } else { 0 }
+  if answers.any((_, answer) => answer == :error) { :error_in_orders } else { :finished }
 }
 
-// Returns the exit code, for a run whose output is all written.
-fn run() -> u8 {
-  options = cli.read<Options>("porting-desk", reject_repeats: true) catch e { return cli.report(e) }
+// Returns the outcome, for a run whose output is all written.
+fn run(options: Options) -> Outcome {
   reference = load(options.folder.path()) catch e {
     return match e {
-      BadFile(bad) => report_error(2, "{bad.file.file_name}: {bad.problem}")
-      io.Error(unreadable) => report_error(2, "{unreadable}")
+      BadFile(bad) => report(:refused, "{bad.file.file_name}: {bad.problem}")
+      io.Error(unreadable) => report(:refused, "{unreadable}")
     }
   }
 
@@ -193,14 +190,14 @@ fn run() -> u8 {
 
   var desk = Desk(reference)
   serve(edit desk) catch e {
-    return report_error(if e is StoppedAtMistake(_) { 1 } else { 2 }, "{e}")
+    return report(if e is StoppedAtMistake(_) { :script_mistake } else { :refused }, "{e}")
   }
 
   if desk.question() != :number {
-    return report_error(1, "the input ended partway through a request")
+    return report(:unfinished_request, "the input ended partway through a request")
   }
 
-  0
+  :finished
 }
 
 spec fn has_heard_no_mistake() -> Bool {
@@ -219,7 +216,10 @@ pub fn main() -> u8 {
   }
 
   // The runtime would only report lost output in place of 0. A closed pipe ends the run with 141.
-  exit_code = run()
+  exit_code = run(cli.read<Options>("porting-desk", reject_repeats: true)).exit_code catch e {
+    cli.report(e)
+  }
+
   if Stdout.flush() is :done { return exit_code }
-  report_error(101, "couldn't write its standard output")
+  report(:lost_output, "couldn't write its standard output").exit_code
 }
