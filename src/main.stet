@@ -57,11 +57,14 @@ pub fn main() -> u8 {
     after Console.print(_) returned _ { Stdout.flush returned :done }
   }
 
-  // The runtime would only report lost output in place of 0. A closed pipe ends the run with 141.
-  exit_code = run(cli.read<Options>("porting-desk", reject_repeats: true)).exit_code catch e {
+  exit_code = {
+    options = cli.read<Options>("porting-desk", reject_repeats: true)
+    run(options).exit_code
+  } catch e {
     cli.report(e)
   }
 
+  // The runtime would only report lost output in place of 0.
   if Stdout.flush() is :done { return exit_code }
   report(:lost_output, "couldn't write its standard output").exit_code
 }

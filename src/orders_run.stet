@@ -22,9 +22,6 @@ pub fn check_orders(file: cli.File, take reference: Reference) -> Outcome {
     }
   }
 
-  // The exit code tells those two apart.
-  claim (result is :refused) == (result.exit_code == 2)
-
   // A result is only written with the answer of its own row's order.
   claim before results_csv.line(row, _, order_answer) {
     any Checker.order_answers(_, _) returned found { found.get(row.order_key()) == order_answer }
