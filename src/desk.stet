@@ -81,6 +81,13 @@ type Reading =
 // While a list is in force, digits choose from it, and are never searched for. The search is left
 // to the caller, since it's slow among many names, and Up has no need of it.
 fn Desk.reading(self, typed: Str) -> Reading {
+  claim match result {
+    :blank => typed.is_empty()
+    :choice(name) => @is_choosing(typed) and @name_beside(typed) == name
+    :missing_choice => @is_choosing(typed) and @name_beside(typed) is none
+    :text => not typed.is_empty() and not @is_choosing(typed)
+  }
+
   if typed.is_empty() { return :blank }
   if @offered.is_empty() or not typed.bytes.all(byte => byte.is_digit()) { return :text }
   choice = typed.to_int() else return :missing_choice

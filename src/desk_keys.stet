@@ -14,8 +14,11 @@ pub fn Desk.completions(self, line: Str) -> List<Text> {
   // The editor fills in a lone completion, so there's one only for a name that Enter would take.
   claim if result.size == 1 { @names().interpret(heard) == :certain(result[0]) }
 
-  // Enter takes that name once it's on the line, too.
-  claim if result.size == 1 { @would_take(result[0], result[0]) }
+  // Enter takes that name once it's on the line, too, since it's a whole name and isn't a choice.
+  claim if result.size == 1 { not @is_choosing(result[0]) }
+  claim if result.size == 1 and @names().find_by_name(result[0]) returns found {
+    found == result[0]
+  }
 
   // It also fills in a beginning that several share, so several always include a blank.
   claim if result.size > 1 { result[result.size - 1].is_empty() }

@@ -143,12 +143,3 @@ spec fn offers_all(completions: [Text], names: Names, typed: Str) -> Bool {
   matches = names.matches(typed)
   completions == matches or completions == matches + [""]
 }
-
-// Entering this text settles the name, whether it's read as a number from the list or as a name.
-spec fn Desk.would_take(self, typed: Str, name: Text) -> Bool {
-  if @is_choosing(typed) {
-    @name_beside(typed) == name
-  } else {
-    @names().find_by_name(typed) == name
-  }
-}

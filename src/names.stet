@@ -107,6 +107,8 @@ pub fn Names.matches(self, typed: Str) -> List<Text> {
 
 // The names that what's typed may mean: a whole alias's listed name, or else all of its matches.
 pub fn Names.candidates(self, typed: Str) -> List<Text> {
+  claim every name in result { @all.has(name) }
+
   if @find_by_alias_only(typed) is some(name) { [name] } else { @matches(typed) }
 }
 
