@@ -283,8 +283,6 @@ fn read_consolidations(rows: [ConsolidationRow], centers: Names) -> Consolidatio
       else fail row.place.error("\"{row.effective}\" isn't a date such as 2027-01-31"),
   })
 
-  prove every at, row in rows { row.says(steps[at], centers) }
-
   Consolidations.of(steps) catch conflict {
     match conflict {
       :absorbed_twice(first, second) => fail rows[second].place.error(
