@@ -26,7 +26,12 @@ pub fn Desk.completions(self, line: Str) -> List<Text> {
   typed = unicode.trim(line)
   if @stage is :number | :port_date(_, _, _, _) { return [] }
   if @reading(typed) is :choice(_) | :missing_choice { return [] }
-  candidates = @names().candidates(typed)
+  candidates: List<Text> = if @names().find_by_alias_only(typed) is some(name) {
+    [name]
+  } else {
+    @names().matches(typed)
+  }
+
   match candidates {
     [] => []
     [only] if @may_fill_in(typed, only) => candidates

@@ -105,13 +105,6 @@ pub fn Names.matches(self, typed: Str) -> List<Text> {
   query.best_match_indexes(@folded, @all.size).map(position => copy @all[position])
 }
 
-// The names that what's typed may mean: a whole alias's listed name, or else all of its matches.
-pub fn Names.candidates(self, typed: Str) -> List<Text> {
-  claim every name in result { @all.has(name) }
-
-  if @find_by_alias_only(typed) is some(name) { [name] } else { @matches(typed) }
-}
-
 pub type Meaning = certain(Text) | one_of(List<Text>) | unknown
 
 pub fn Names.interpret(self, typed: Str) -> Meaning {
@@ -147,27 +140,28 @@ pub fn Names.interpret(self, typed: Str) -> Meaning {
   }
 
   if @find_by_name(typed) is some(name) { return :certain(name) }
-  candidates = @candidates(typed)
+  aliased = @find_by_name_or_alias(typed)
+  candidates: List<Text> = if aliased is some(name) { [name] } else { @matches(typed) }
   match candidates {
     [] => :unknown
-    [only] if @may_take(only, typed) => :certain(only)
+    [only] if may_take(only, typed, is_alias: aliased is not none) => :certain(only)
     else => :one_of(candidates)
   }
 }
 
 // Whether a lone candidate is taken without asking. A match may be chance, as when the name that
 // was meant is mistyped or isn't listed: "Portland, OR" matches Portland, ME.
-fn Names.may_take(self, name: Str, typed: Str) -> Bool {
-  claim result
-    == (is_clear(name, typed) or (@means(typed, name) and not text_search.fold(typed).has(',')))
-
-  folded = text_search.fold(name)
-  wanted = text_search.fold(typed)
+fn may_take(name: Str, typed: Str, is_alias: Bool) -> Bool {
+  claim result == (is_clear(name, typed) or (is_alias and not text_search.fold(typed).has(',')))
 
   // Text with a comma names a town and its state, so "Salem, OR" may not mean West Salem, OR, even
   // if it's that name's alias.
-  if wanted.has(',') { return folded.starts_with(wanted) }
-  if folded.contains(wanted) or @find_by_name_or_alias(typed) == name { return true }
+  wanted = text_search.fold(typed)
+  if wanted.has(',') { return text_search.fold(name).starts_with(wanted) }
+  if is_alias { return true }
+
+  folded = text_search.fold(name)
+  if folded.contains(wanted) { return true }
 
   // Each typed word has to begin a word of its own, so "newark ne" doesn't mean Newark, NJ.
   name_words = folded.words().list()
