@@ -40,9 +40,9 @@ These are the ones that neither SPEC.md nor README.md gives.
 
 These go for rate centers and carriers alike.
 
-- Two names, aliases or orders are the same if they differ only in case, or in the space around them. So
-  those that differ in their accents, their inner spaces, an invisible character or the kind of
-  apostrophe are different, and the files aren't refused for having both.
+- Two names, aliases or orders are the same if they differ only in case, in the space around them or in
+  how an accent is encoded. Those that differ in their accents, their inner spaces, an invisible
+  character or the kind of apostrophe are different, and the files aren't refused for having both.
 - A name that's typed in full is taken, even if it's part of other names. Anything else but an alias is a
   search, which ignores case and accents, and reads a ligature or a curly apostrophe as its plain form.
   So `coeur` finds Cœur, and `o'fallon` finds O’Fallon.
